@@ -6,7 +6,15 @@ pub data Source { name: Text, priority: Int }
 
 pub type Demand<V: Ordered + Copy + Owned> = value(V)
 
-pub data Command<V: Ordered + Copy + Owned> { source: Source, demand: Demand<V> }
+pub data Command<V: Ordered + Copy + Owned> {
+  source: Source,
+  demand: Demand<V>,
+  until: Moment? = none,
+}
+
+pub fn Command.stands_at(self, now: Moment) -> Bool {
+  if @until is some(expiry) { now < expiry } else { true }
+}
 
 // The value that some commands add up to. With no winner, it came from the fallback.
 pub data Choice<V: Ordered + Copy + Owned> { value: V, winner: Source? = none }
