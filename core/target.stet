@@ -1,7 +1,7 @@
 // One setting, and the commands that stand on it.
 import ./commands { Command, Demand, Source, choose }
 import ./decision { Decision, earlier }
-import ./refusal { Refusal, check_value }
+import ./refusal { Refusal, check_demand, check_value }
 
 pub type Target<V: Ordered + Copy + Owned> {
   pub readonly fallback: V,
@@ -18,10 +18,7 @@ pub fn Target.new(fallback: V) -> Target<V> fails Refusal {
 // Writes a source's command, in place of any that it had. It expires at `until`, if that's given.
 pub fn Target.write(edit self, source: Source, demand: Demand<V>, until: Moment? = none)
     fails Refusal {
-  match demand {
-    :value(value) => check_value(value)
-  }
-
+  check_demand(demand)
   @release(source)
   at = @commands.find_where(other => other.source.priority > source.priority) else @commands.size
   @commands.insert(at, Command { source, demand, until })
