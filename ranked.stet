@@ -4,12 +4,14 @@ pub module
 
 import ./core/commands
 import ./core/decision
+import ./core/hold
 import ./core/refusal
 import ./core/target
 
 pub type Source = commands.Source
 pub type Demand<V: Ordered + Copy + Owned> = commands.Demand<V>
 pub type Command<V: Ordered + Copy + Owned> = commands.Command<V>
+pub type Hold<V: Ordered + Copy + Owned> = hold.Hold<V>
 pub type Target<V: Ordered + Copy + Owned> = target.Target<V>
 pub type Decision<V: Ordered + Copy + Owned> = decision.Decision<V>
 pub type Refusal = refusal.Refusal

@@ -4,6 +4,8 @@ import ./commands { Source }
 pub data Decision<V: Ordered + Copy + Owned> {
   value: V,         // The effective value, to send to the device.
   winner: Source?,  // The best source that commands a value, or none for the fallback.
+  // If a minimum time is keeping the target from switching, when that time is up.
+  held_until: Moment?,
   // When to decide again. If it's none, only a write or a release can change the answer.
   next_change: Moment?,
 }

@@ -1,14 +1,16 @@
 // What the package refuses, and why.
 import ./commands { Demand }
+import ./hold { Hold }
 
 // Why a call was refused. A call that's refused changes nothing.
-pub type Refusal = not_a_number | empty_range
+pub type Refusal = not_a_number | empty_range | negative_time
 
 pub Refusal is Shown {
   fn text(self) -> Text {
     match self {
       :not_a_number => "a value is NaN"
       :empty_range => "a range's low end is above its high end"
+      :negative_time => "a minimum on or off time is negative"
     }
   }
 }
@@ -27,4 +29,9 @@ pub fn check_demand<V: Ordered + Copy + Owned>(demand: Demand<V>) fails Refusal 
       if low > high { fail :empty_range }
     }
   }
+}
+
+pub fn check_hold<V: Ordered + Copy + Owned>(hold: Hold<V>) fails Refusal {
+  check_value(hold.off)
+  if hold.min_on < 0s or hold.min_off < 0s { fail :negative_time }
 }

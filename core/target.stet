@@ -1,18 +1,26 @@
 // One setting, and the commands that stand on it.
-import ./commands { Command, Demand, Source, choose }
+import ./commands { Choice, Command, Demand, Source, choose }
 import ./decision { Decision, earlier }
-import ./refusal { Refusal, check_demand, check_value }
+import ./hold { Hold }
+import ./refusal { Refusal, check_demand, check_hold, check_value }
 
 pub type Target<V: Ordered + Copy + Owned> {
   pub readonly fallback: V,
+  pub readonly hold: Hold<V>?,
   // In rising order of rank: by priority, and then by when they were written.
   pub readonly commands: List<Command<V>> = [],
+  // The last choice that took effect. A hold keeps to it while another choice waits.
+  accepted: Choice<V>,
+  // When the running minimum time is up, if there is one.
+  hold_ends: Moment? = none,
 }
 
-// The fallback is the value when nobody commands one.
-pub fn Target.new(fallback: V) -> Target<V> fails Refusal {
+// The fallback is the value when nobody commands one. The target starts there, with no hold
+// running.
+pub fn Target.new(fallback: V, hold: Hold<V>? = none) -> Target<V> fails Refusal {
   check_value(fallback)
-  Target { fallback }
+  if hold is some(given) { check_hold(given) }
+  Target { fallback, hold, accepted: Choice { value: fallback } }
 }
 
 // Writes a source's command, in place of any that it had. It expires at `until`, if that's given.
@@ -29,15 +37,35 @@ pub fn Target.release(edit self, source: Source) {
   @commands.retain(command => command.source != source)
 }
 
-// Returns the effective value at this moment.
+// Returns the effective value at this moment, which the caller is expected to apply. A target only
+// switches here, so its minimum times count from when the caller could first have acted.
 pub fn Target.decide(edit self, now: Moment) -> Decision<V> {
   // Expired commands are dropped, and not just skipped, so a clock that's set back can't revive
   // one.
   @commands.retain(command => command.stands_at(now))
-  choice = choose(@commands, @fallback)
+  if @hold_ends is some(end) and end <= now { @hold_ends = none }
 
-  var next_change: Moment? = none
+  wanted = choose(@commands, @fallback)
+  held = @held_value(wanted)
+  if held is none { @accept(wanted, now) }
+
+  held_until = if held is none { none } else { @hold_ends }
+  var next_change = held_until
   for command in @commands { next_change = earlier(next_change, command.until) }
 
-  Decision { value: choice.value, winner: choice.winner, next_change }
+  Decision { value: held else wanted.value, winner: wanted.winner, held_until, next_change }
+}
+
+fn Target.held_value(self, wanted: Choice<V>) -> V? {
+  if @hold_ends is none { return none }
+  (try @hold).held_value(@commands, @accepted, wanted)
+}
+
+// Lets a choice take effect. Any switch starts a new minimum time, even one that broke a hold.
+fn Target.accept(edit self, wanted: Choice<V>, now: Moment) {
+  if @hold is some(hold) and hold.is_switch(@accepted.value, wanted.value) {
+    @hold_ends = hold.end_for(wanted.value, now)
+  }
+
+  @accepted = wanted
 }
