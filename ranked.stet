@@ -14,4 +14,6 @@ pub type Command<V: Ordered + Copy + Owned> = commands.Command<V>
 pub type Hold<V: Ordered + Copy + Owned> = hold.Hold<V>
 pub type Target<V: Ordered + Copy + Owned> = target.Target<V>
 pub type Decision<V: Ordered + Copy + Owned> = decision.Decision<V>
+pub type Standing<V: Ordered + Copy + Owned> = decision.Standing<V>
+pub type Status = decision.Status
 pub type Refusal = refusal.Refusal

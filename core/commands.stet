@@ -12,6 +12,13 @@ pub fn Source.is_above(self, other: Source?) -> Bool {
 // A value to take, or the lowest and highest values that lower priorities are allowed.
 pub type Demand<V: Ordered + Copy + Owned> = value(V) | range(V, V)
 
+pub fn Demand.is_met_by(self, value: V) -> Bool {
+  match self {
+    :value(asked) => value == asked
+    :range(low, high) => low <= value <= high
+  }
+}
+
 pub data Command<V: Ordered + Copy + Owned> {
   source: Source,
   demand: Demand<V>,
@@ -25,7 +32,8 @@ pub fn Command.stands_at(self, now: Moment) -> Bool {
 // The value that some commands add up to.
 pub data Choice<V: Ordered + Copy + Owned> {
   value: V,
-  winner: Source? = none,  // Whose value it started as, or none for the fallback.
+  winner: Source? = none,   // Whose value it started as, or none for the fallback.
+  limiter: Source? = none,  // The highest source whose range moved it.
 }
 
 // The commands are in rising order of rank, so each one has its say over all that came before. That
@@ -36,6 +44,7 @@ pub fn choose<V: Ordered + Copy + Owned>(commands: [Command<V>], fallback: V) ->
     match command.demand {
       :value(value) => choice = Choice { value, winner: command.source }
       :range(low, high) => if command.source.is_above(choice.winner) {
+        if not command.demand.is_met_by(choice.value) { choice.limiter = command.source }
         choice.value = limit(choice.value, low, high)
       }
     }

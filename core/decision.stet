@@ -1,5 +1,5 @@
-// The answer for one target.
-import ./commands { Source }
+// The answer for one target, and the reasons for it.
+import ./commands { Choice, Command, Source }
 
 pub data Decision<V: Ordered + Copy + Owned> {
   value: V,         // The effective value, to send to the device.
@@ -8,9 +8,70 @@ pub data Decision<V: Ordered + Copy + Owned> {
   held_until: Moment?,
   // When to decide again. If it's none, only a write or a release can change the answer.
   next_change: Moment?,
+  standings: List<Standing<V>>,  // Every command that stands, from the best down.
+}
+
+pub data Standing<V: Ordered + Copy + Owned> { command: Command<V>, status: Status }
+
+pub type Status =
+  | obeyed              // It's the winner and has its value, or it's a range that the value is in.
+  | overridden(Source)  // It lost to this source's value.
+  | limited(Source)     // This source's range rules out what it asks for.
+  | waiting             // Only a minimum time is in its way.
+
+// `value` is the effective value, which is the wanted one unless a hold keeps another.
+pub fn status_of<V: Ordered + Copy + Owned>(
+  command: Command<V>,
+  wanted: Choice<V>,
+  value: V,
+) -> Status {
+  Command { source, demand, .. } = command
+  if demand.is_met_by(value) and (demand is :range(_, _) or wanted.winner == source) {
+    :obeyed
+  } else if wanted.winner is some(winner) and winner != source and not source.is_above(winner) {
+    :overridden(winner)
+  } else if wanted.limiter is some(limiter) and not demand.is_met_by(wanted.value) {
+    :limited(limiter)
+  } else {
+    :waiting
+  }
 }
 
 // The earlier of two moments, where none means never.
 pub fn earlier(a: Moment?, b: Moment?) -> Moment? {
   if a is some(first) and b is some(second) { min(first, second) } else { a else b }
+}
+
+// The value on one line, and then a line for each command.
+pub Decision<V: Ordered + Copy + Owned + Shown> is Shown {
+  fn text(self) -> Text {
+    var text = "{@value}"
+    if @held_until is some(end) { text.add(", held until {end}") }
+    for standing in @standings { text.add("\n  {standing}") }
+    text
+  }
+}
+
+pub Standing<V: Ordered + Copy + Owned + Shown> is Shown {
+  fn text(self) -> Text {
+    Command { source, demand, until } = @command
+    request = match demand {
+      :value(value) => "asks for {value}"
+      :range(low, high) => "allows {low} to {high}"
+    }
+
+    expiry = if until is some(end) { " until {end}" } else { "" }
+    "{source.name} ({source.priority}) {request}{expiry}: {@status}"
+  }
+}
+
+pub Status is Shown {
+  fn text(self) -> Text {
+    match self {
+      :obeyed => "obeyed"
+      :overridden(source) => "overridden by {source.name}"
+      :limited(source) => "limited by {source.name}"
+      :waiting => "waiting for the minimum time"
+    }
+  }
 }

@@ -1,6 +1,6 @@
 // One setting, and the commands that stand on it.
 import ./commands { Choice, Command, Demand, Source, choose }
-import ./decision { Decision, earlier }
+import ./decision { Decision, Standing, earlier, status_of }
 import ./hold { Hold }
 import ./refusal { Refusal, check_demand, check_hold, check_value }
 
@@ -53,7 +53,10 @@ pub fn Target.decide(edit self, now: Moment) -> Decision<V> {
   var next_change = held_until
   for command in @commands { next_change = earlier(next_change, command.until) }
 
-  Decision { value: held else wanted.value, winner: wanted.winner, held_until, next_change }
+  value = held else wanted.value
+  standings = @commands.reversed()
+    .map(command => Standing { command, status: status_of(command, wanted, value) })
+  Decision { value, winner: wanted.winner, held_until, next_change, standings }
 }
 
 fn Target.held_value(self, wanted: Choice<V>) -> V? {

@@ -1,0 +1,57 @@
+import ranked { Decision, Source, Status, Target }
+import ./helpers { ann, automation, bob, minute, pump_hold, safety, schedule }
+
+fn statuses(decision: Decision<Int>) -> List<(Source, Status)> {
+  decision.standings.map(standing => (standing.command.source, standing.status))
+}
+
+test "a lower value is overridden, even if it agrees with the winner" {
+  var light = Target<Int>.new(0)
+  light.write(ann, :value(60))
+  light.write(schedule, :value(each(30, 60)))
+  expect statuses(light.decide(minute(0))) == [(ann, :obeyed), (schedule, :overridden(ann))]
+}
+
+test "each command is told which source is in its way" {
+  var light = Target<Int>.new(0)
+  light.write(schedule, :range(0, 5))
+  light.write(automation, :value(100))
+  light.write(ann, :range(60, 80))
+  light.write(bob, :range(10, 20))
+  light.write(safety, :range(0, 90))
+  expect statuses(light.decide(minute(0))) == [
+    (safety, :obeyed),
+    (bob, :obeyed),
+    (ann, :limited(bob)),
+    (automation, :limited(bob)),
+    (schedule, :overridden(automation)),
+  ]
+}
+
+test "a range that a hold keeps out is waiting" {
+  var pump = Target<Int>.new(0, pump_hold)
+  pump.write(schedule, :value(80))
+  _ = pump.decide(minute(0))
+  pump.write(ann, :range(0, 0))
+  expect statuses(pump.decide(minute(1))) == [(ann, :waiting), (schedule, :obeyed)]
+  expect statuses(pump.decide(minute(5))) == [(ann, :obeyed), (schedule, :limited(ann))]
+}
+
+test "a decision prints its reasons" {
+  var pump = Target<Int>.new(0, pump_hold)
+  pump.write(schedule, :value(80))
+  pump.write(safety, :range(0, 70))
+  expect "{pump.decide(minute(0))}" == """
+    70
+      safety (31) allows 0 to 70: obeyed
+      schedule (10) asks for 80: limited by safety
+    """
+
+  pump.write(ann, :value(0), until: minute(9))
+  expect "{pump.decide(minute(1))}" == """
+    70, held until 1970-01-01T00:05:00.000Z
+      safety (31) allows 0 to 70: obeyed
+      Ann (30) asks for 0 until 1970-01-01T00:09:00.000Z: waiting for the minimum time
+      schedule (10) asks for 80: overridden by Ann
+    """
+}
