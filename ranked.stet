@@ -2,12 +2,15 @@
 
 pub module
 
+import ./core/board
 import ./core/commands
 import ./core/decision
 import ./core/hold
 import ./core/refusal
 import ./core/target
 
+pub type Board<V: Ordered + Copy + Owned> = board.Board<V>
+pub type Report<V: Ordered + Copy + Owned> = board.Report<V>
 pub type Source = commands.Source
 pub type Demand<V: Ordered + Copy + Owned> = commands.Demand<V>
 pub type Command<V: Ordered + Copy + Owned> = commands.Command<V>

@@ -3,7 +3,12 @@ import ./commands { Demand }
 import ./hold { Hold }
 
 // Why a call was refused. A call that's refused changes nothing.
-pub type Refusal = not_a_number | empty_range | negative_time
+pub type Refusal =
+  | not_a_number
+  | empty_range
+  | negative_time
+  | name_taken(Text)
+  | unknown_name(Text)
 
 pub Refusal is Shown {
   fn text(self) -> Text {
@@ -11,6 +16,8 @@ pub Refusal is Shown {
       :not_a_number => "a value is NaN"
       :empty_range => "a range's low end is above its high end"
       :negative_time => "a minimum on or off time is negative"
+      :name_taken(name) => "the name {name} is already taken"
+      :unknown_name(name) => "nothing is named {name}"
     }
   }
 }

@@ -1,0 +1,50 @@
+import ranked { Board }
+import ./helpers { ann, minute, pump_hold, schedule }
+
+fn house() -> Board<Int> {
+  var board = Board<Int>.new()
+  board.add_target("hall", 0)
+  board.add_target("porch", 0)
+  board.add_target("pump", 0, pump_hold)
+  board
+}
+
+// The values of the hall, the porch and the pump.
+fn values_at(edit board: Board<Int>, now: Moment) -> List<Int> {
+  board.decide(now).decisions.map((_, decision) => decision.value)
+}
+
+test "an empty board has nothing to report" {
+  var board = Board<Int>.new()
+  report = board.decide(minute(0))
+  expect report.decisions.is_empty() and report.next_change is none
+}
+
+test "a report covers every target, and names the earliest change" {
+  var board = house()
+  board.write("hall", ann, :value(70), until: minute(9))
+  board.write("pump", ann, :value(80), until: minute(2))
+  expect values_at(edit board, minute(0)) == [70, 0, 80]
+  expect board.decide(minute(0)).next_change == minute(2)
+  expect board.decide(minute(2)).next_change == minute(5)
+  expect board.decide(minute(5)).next_change == minute(9)
+  expect board.decide(minute(9)).next_change is none
+}
+
+test "a source can release one target, or all of them" {
+  var board = house()
+  for name in ["hall", "porch"] { board.write(name, ann, :value(70)) }
+  board.write("porch", schedule, :value(10))
+  board.release("hall", ann)
+  expect values_at(edit board, minute(0)) == [0, 70, 0]
+  board.release_everywhere(ann)
+  expect values_at(edit board, minute(0)) == [0, 10, 0]
+}
+
+test "a name that's unknown or taken is refused" {
+  var board = house()
+  expect board.write("attic", ann, :value(1)) fails :unknown_name("attic")
+  expect board.release("attic", ann) fails :unknown_name("attic")
+  expect board.add_target("hall", 9) fails :name_taken("hall")
+  expect values_at(edit board, minute(0)) == [0, 0, 0]
+}
