@@ -2,35 +2,57 @@
 import ./commands { Demand, Source }
 import ./decision { Decision, earlier }
 import ./hold { Hold }
-import ./refusal { Refusal }
+import ./refusal { Refusal, check_demand }
 import ./target { Target }
 
-pub type Board<V: Ordered + Copy + Owned> { targets: Map<Text, Target<V>> }
+// Targets and groups share one set of names, so a command can be addressed to either.
+pub type Board<V: Ordered + Copy + Owned> {
+  targets: Map<Text, Target<V>>,
+  groups: Map<Text, Set<Text>>,  // Each group's targets, including those of the groups inside it.
+}
 
 pub data Report<V: Ordered + Copy + Owned> {
   decisions: Map<Text, Decision<V>>,  // One for each target, in the order that they were added.
   next_change: Moment?,               // The earliest of the decisions' next changes.
 }
 
-pub fn Board.new() -> Board<V> { Board { targets: Map() } }
+pub fn Board.new() -> Board<V> { Board { targets: Map(), groups: Map() } }
+
+// Whether a target or a group has this name.
+pub fn Board.has(self, name: Str) -> Bool { @targets.has(name) or @groups.has(name) }
 
 // Adds a target, which takes the fallback value when nobody commands one.
 pub fn Board.add_target(edit self, name: Str, fallback: V, hold: Hold<V>? = none) fails Refusal {
-  if @targets.has(name) { fail :name_taken(name) }
+  if @has(name) { fail :name_taken(name) }
   @targets[name] = Target.new(fallback, hold)
 }
 
-// Writes a source's command, in place of any that it had. It expires at `until`, if that's given.
-pub fn Board.write(edit self, name: Str, source: Source, demand: Demand<V>, until: Moment? = none)
-    fails Refusal {
-  edit target = @targets.get(name) else fail :unknown_name(name)
-  target.write(source, demand, until)
+// Adds a name for several targets at once. Its members are targets or groups that were added
+// before.
+pub fn Board.add_group(edit self, name: Str, members: [Text]) fails Refusal {
+  if @has(name) { fail :name_taken(name) }
+  var group = Set<Text>()
+  for member in members { group.add_all(@targets_of(member)) }
+  @groups[name] = group
 }
 
-// Withdraws a source's command, if it has one.
+// The targets that a command to this name reaches.
+pub fn Board.targets_of(self, name: Str) -> Set<Text> fails Refusal {
+  if @targets.has(name) { return Set<Text>.of([name]) }
+  @groups.get(name) else fail :unknown_name(name)
+}
+
+// Writes a source's command to a target, or to each in a group, in place of any that it had there.
+// It expires at `until`, if that's given.
+pub fn Board.write(edit self, name: Str, source: Source, demand: Demand<V>, until: Moment? = none)
+    fails Refusal {
+  check_demand(demand)  // Even an empty group refuses a bad demand.
+  for member in @targets_of(name) { @targets[member].write(source, demand, until) }
+}
+
+// Withdraws a source's command, if it has one, from a target or from each in a group.
 pub fn Board.release(edit self, name: Str, source: Source) fails Refusal {
-  edit target = @targets.get(name) else fail :unknown_name(name)
-  target.release(source)
+  for member in @targets_of(name) { @targets[member].release(source) }
 }
 
 // Withdraws all of a source's commands, as when it shuts down.

@@ -48,3 +48,48 @@ test "a name that's unknown or taken is refused" {
   expect board.add_target("hall", 9) fails :name_taken("hall")
   expect values_at(edit board, minute(0)) == [0, 0, 0]
 }
+
+test "a group command competes on each member separately, and reaches no other target" {
+  var board = house()
+  board.add_group("lights", ["hall", "porch"])
+  board.write("porch", ann, :value(100))
+  board.write("lights", schedule, :value(30), until: minute(5))
+  expect values_at(edit board, minute(0)) == [30, 100, 0]
+  expect values_at(edit board, minute(5)) == [0, 100, 0]
+  board.release("lights", ann)
+  expect values_at(edit board, minute(5)) == [0, 0, 0]
+}
+
+test "a source can change or release its group command on one member" {
+  var board = house()
+  board.add_group("lights", ["hall", "porch"])
+  board.write("lights", ann, :value(30))
+  board.write("hall", ann, :value(90))
+  expect values_at(edit board, minute(0)) == [90, 30, 0]
+  board.release("hall", ann)
+  expect values_at(edit board, minute(0)) == [0, 30, 0]
+}
+
+test "groups can nest and overlap, and a member that's held doesn't delay the rest" {
+  var board = house()
+  board.add_group("lights", ["hall", "porch"])
+  board.add_group("all", ["lights", "pump", "hall"])
+  expect board.targets_of("all").keys() == ["hall", "porch", "pump"]
+  board.write("all", ann, :value(50))
+  expect values_at(edit board, minute(0)) == [50, 50, 50]
+  board.release("all", ann)
+  expect values_at(edit board, minute(1)) == [0, 0, 50]
+}
+
+test "a group or a group command that's refused changes nothing" {
+  var board = house()
+  board.add_group("lights", ["hall", "porch"])
+  board.add_group("empty", [])
+  board.write("lights", ann, :value(30))
+  expect board.write(each("lights", "empty"), ann, :range(2, 1)) fails :empty_range
+  expect board.add_group("loop", ["hall", "loop"]) fails :unknown_name("loop")
+  expect board.add_group("hall", []) fails :name_taken("hall")
+  expect board.add_target("lights", 0) fails :name_taken("lights")
+  expect not board.has("loop")
+  expect values_at(edit board, minute(0)) == [30, 30, 0]
+}
