@@ -5,18 +5,31 @@
 pub data Source { name: Text, priority: Int }
 
 // Whether a source is strictly above another, where none is the fallback, which is below them all.
-pub fn Source.is_above(self, other: Source?) -> Bool {
+internal fn Source.is_above(self, other: Source?) -> Bool {
   if other is some(source) { @priority > source.priority } else { true }
 }
 
 // A value to take, or the lowest and highest values that lower priorities are allowed.
 pub type Demand<V: Ordered + Copy + Owned> = value(V) | range(V, V)
 
-pub fn Demand.is_met_by(self, value: V) -> Bool {
+internal fn Demand.is_met_by(self, value: V) -> Bool {
   match self {
     :value(asked) => value == asked
     :range(low, high) => low <= value <= high
   }
+}
+
+// Whether this is a range that allows nothing that the other demand asks for.
+internal fn Demand.rules_out(self, other: Demand<V>) -> Bool {
+  :range(low, high) = self else return false
+  match other {
+    :value(value) => value < low or value > high
+    :range(other_low, other_high) => other_high < low or other_low > high
+  }
+}
+
+internal fn Demand.ends_at(self, value: V) -> Bool {
+  self is :range(low, high) and (value == low or value == high)
 }
 
 pub data Command<V: Ordered + Copy + Owned> {
@@ -25,15 +38,14 @@ pub data Command<V: Ordered + Copy + Owned> {
   until: Moment? = none,
 }
 
-pub fn Command.stands_at(self, now: Moment) -> Bool {
+internal fn Command.stands_at(self, now: Moment) -> Bool {
   if @until is some(expiry) { now < expiry } else { true }
 }
 
 // The value that some commands add up to.
 pub data Choice<V: Ordered + Copy + Owned> {
   value: V,
-  winner: Source? = none,   // Whose value it started as, or none for the fallback.
-  limiter: Source? = none,  // The highest source whose range moved it.
+  winner: Source? = none,  // Whose value it started as, or none for the fallback.
 }
 
 // The commands are in rising order of rank, so each one has its say over all that came before. That
@@ -44,7 +56,6 @@ pub fn choose<V: Ordered + Copy + Owned>(commands: [Command<V>], fallback: V) ->
     match command.demand {
       :value(value) => choice = Choice { value, winner: command.source }
       :range(low, high) => if command.source.is_above(choice.winner) {
-        if not command.demand.is_met_by(choice.value) { choice.limiter = command.source }
         choice.value = limit(choice.value, low, high)
       }
     }

@@ -1,5 +1,5 @@
 // The answer for one target, and the reasons for it.
-import ./commands { Choice, Command, Source }
+import ./commands { Choice, Command, Demand, Source }
 
 pub data Decision<V: Ordered + Copy + Owned> {
   value: V,         // The effective value, to send to the device.
@@ -19,9 +19,25 @@ pub type Status =
   | limited(Source)     // This source's range rules out what it asks for.
   | waiting             // Only a minimum time is in its way.
 
+// Says how each command fares, from the best down. The commands are in rising order of rank, and
 // `value` is the effective value, which is the wanted one unless a hold keeps another.
-pub fn status_of<V: Ordered + Copy + Owned>(
+pub fn explain<V: Ordered + Copy + Owned>(
+  commands: [Command<V>],
+  wanted: Choice<V>,
+  value: V,
+) -> List<Standing<V>> {
+  var standings = List<Standing<V>>()
+  for at, command in reverse commands {
+    status = status_of(command, commands[at + 1..], wanted, value)
+    standings.push(Standing { command, status })
+  }
+
+  standings
+}
+
+fn status_of<V: Ordered + Copy + Owned>(
   command: Command<V>,
+  better: [Command<V>],
   wanted: Choice<V>,
   value: V,
 ) -> Status {
@@ -30,11 +46,29 @@ pub fn status_of<V: Ordered + Copy + Owned>(
     :obeyed
   } else if wanted.winner is some(winner) and winner != source and not source.is_above(winner) {
     :overridden(winner)
-  } else if wanted.limiter is some(limiter) and not demand.is_met_by(wanted.value) {
-    :limited(limiter)
-  } else {
+  } else if demand.is_met_by(wanted.value) {
     :waiting
+  } else {
+    :limited(limiter_of(demand, better, wanted))
   }
+}
+
+// Of several ranges that rule a demand out, the one whose end became the value explains it best.
+fn limiter_of<V: Ordered + Copy + Owned>(
+  demand: Demand<V>,
+  better: [Command<V>],
+  wanted: Choice<V>,
+) -> Source {
+  var limiter: Source? = none
+  for other in reverse better {
+    if other.source.is_above(wanted.winner) and other.demand.rules_out(demand) {
+      if other.demand.ends_at(wanted.value) { return other.source }
+      if limiter is none { limiter = other.source }
+    }
+  }
+
+  limiter
+    else panic("only a better range can stand in the way of the winner, or of a range above it")
 }
 
 // The earlier of two moments, where none means never.

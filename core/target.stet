@@ -1,6 +1,6 @@
 // One setting, and the commands that stand on it.
 import ./commands { Choice, Command, Demand, Source, choose }
-import ./decision { Decision, Standing, earlier, status_of }
+import ./decision { Decision, earlier, explain }
 import ./hold { Hold }
 import ./refusal { Refusal, check_demand, check_hold, check_value }
 
@@ -54,8 +54,7 @@ pub fn Target.decide(edit self, now: Moment) -> Decision<V> {
   for command in @commands { next_change = earlier(next_change, command.until) }
 
   value = held else wanted.value
-  standings = @commands.reversed()
-    .map(command => Standing { command, status: status_of(command, wanted, value) })
+  standings = explain(@commands, wanted, value)
   Decision { value, winner: wanted.winner, held_until, next_change, standings }
 }
 

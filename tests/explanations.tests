@@ -28,6 +28,17 @@ test "each command is told which source is in its way" {
   ]
 }
 
+test "a range that allows a value isn't blamed, even if it had the last word" {
+  var light = Target<Int>.new(0)
+  light.write(schedule, :value(100))
+  light.write(automation, :range(0, 10))
+  light.write(ann, :range(50, 100))
+  decision = light.decide(minute(0))
+  expect decision.value == 50
+  expect statuses(decision)
+    == [(ann, :obeyed), (automation, :limited(ann)), (schedule, :limited(automation))]
+}
+
 test "a range that a hold keeps out is waiting" {
   var pump = Target<Int>.new(0, pump_hold)
   pump.write(schedule, :value(80))
