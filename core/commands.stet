@@ -1,4 +1,5 @@
 // What sources ask for, and which of them gets its way.
+import ./rules { follows_winner, is_ranked, is_winner, obeys_ranges }
 
 // Someone who gives commands. A larger priority outranks a smaller one. The same name at two
 // priorities is two sources.
@@ -51,8 +52,17 @@ pub data Choice<V: Ordered + Copy + Owned> {
 // The commands are in rising order of rank, so each one has its say over all that came before. That
 // also settles two ranges that don't overlap: the value ends at the nearest end of the higher one.
 pub fn choose<V: Ordered + Copy + Owned>(commands: [Command<V>], fallback: V) -> Choice<V> {
+  proved require is_ranked(commands)
+  claim is_winner(commands, result.winner)
+  claim follows_winner(commands, fallback, result.winner, result.value)
+  claim obeys_ranges(commands, result.winner, result.value)
+
   var choice = Choice { value: fallback }
-  for command in commands {
+  for at, command in commands {
+    invariant is_winner(commands[..at], choice.winner)
+    invariant follows_winner(commands[..at], fallback, choice.winner, choice.value)
+    invariant obeys_ranges(commands[..at], choice.winner, choice.value)
+
     match command.demand {
       :value(value) => choice = Choice { value, winner: command.source }
       :range(low, high) => if command.source.is_above(choice.winner) {

@@ -3,6 +3,7 @@ import ./commands { Choice, Command, Demand, Source, choose }
 import ./decision { Decision, earlier, explain }
 import ./hold { Hold }
 import ./refusal { Refusal, check_demand, check_hold, check_value }
+import ./rules { follows_winner, has_expired, is_ranked, is_valid, is_winner, obeys_ranges }
 
 pub type Target<V: Ordered + Copy + Owned> {
   pub readonly fallback: V,
@@ -14,6 +15,7 @@ pub type Target<V: Ordered + Copy + Owned> {
   // When the running minimum time is up, if there is one.
   hold_ends: Moment? = none,
 }
+  claim is_ranked(@commands)
 
 // The fallback is the value when nobody commands one. The target starts there, with no hold
 // running.
@@ -26,6 +28,14 @@ pub fn Target.new(fallback: V, hold: Hold<V>? = none) -> Target<V> fails Refusal
 // Writes a source's command, in place of any that it had. It expires at `until`, if that's given.
 pub fn Target.write(edit self, source: Source, demand: Demand<V>, until: Moment? = none)
     fails Refusal {
+  spec written = Command { source, demand, until }
+
+  claim succeeds == is_valid(demand)
+  claim if fails { identical(self, old self) } else { @commands.has(written) }
+  claim @commands.filter(command => command.source != source)
+    == (old @commands).filter(command => command.source != source)
+  claim identical(self, Target { ..old self, commands: @commands })
+
   check_demand(demand)
   @release(source)
   at = @commands.find_where(other => other.source.priority > source.priority) else @commands.size
@@ -34,14 +44,23 @@ pub fn Target.write(edit self, source: Source, demand: Demand<V>, until: Moment?
 
 // Withdraws a source's command, if it has one.
 pub fn Target.release(edit self, source: Source) {
+  claim @commands == (old @commands).filter(command => command.source != source)
+  claim identical(self, Target { ..old self, commands: @commands })
+
   @commands.retain(command => command.source != source)
 }
 
 // Returns the effective value at this moment, which the caller is expected to apply. A target only
 // switches here, so its minimum times count from when the caller could first have acted.
 pub fn Target.decide(edit self, now: Moment) -> Decision<V> {
-  // Expired commands are dropped, and not just skipped, so a clock that's set back can't revive
-  // one.
+  claim @commands == (old @commands).filter(command => not has_expired(command, now))
+  claim is_winner(@commands, result.winner)
+  claim if result.held_until is none {
+    follows_winner(@commands, @fallback, result.winner, result.value)
+      and obeys_ranges(@commands, result.winner, result.value)
+  }
+
+  // Expired commands are dropped for good, so that a clock that's set back can't revive one.
   @commands.retain(command => command.stands_at(now))
   if @hold_ends is some(end) and end <= now { @hold_ends = none }
 
