@@ -43,6 +43,10 @@ internal fn Command.stands_at(self, now: Moment) -> Bool {
   if @until is some(expiry) { now < expiry } else { true }
 }
 
+pub fn first_expiry<V: Ordered + Copy + Owned>(commands: [Command<V>]) -> Moment? {
+  commands.filter_map(command => command.until).min()
+}
+
 // The value that some commands add up to.
 pub data Choice<V: Ordered + Copy + Owned> {
   value: V,
@@ -55,13 +59,13 @@ pub fn choose<V: Ordered + Copy + Owned>(commands: [Command<V>], fallback: V) ->
   proved require is_ranked(commands)
   claim is_winner(commands, result.winner)
   claim follows_winner(commands, fallback, result.winner, result.value)
-  claim obeys_ranges(commands, result.winner, result.value)
+  claim obeys_ranges(commands, result.winner?.priority, result.value)
 
   var choice = Choice { value: fallback }
   for at, command in commands {
     invariant is_winner(commands[..at], choice.winner)
     invariant follows_winner(commands[..at], fallback, choice.winner, choice.value)
-    invariant obeys_ranges(commands[..at], choice.winner, choice.value)
+    invariant obeys_ranges(commands[..at], choice.winner?.priority, choice.value)
 
     match command.demand {
       :value(value) => choice = Choice { value, winner: command.source }

@@ -44,21 +44,21 @@ pub spec fn is_excluded<V: Ordered + Copy + Owned>(
   value: V,
 ) -> Bool {
   any command in commands {
-    outranks(command.source, winner)
+    outranks(command.source, winner?.priority)
       and command.demand is :range(low, high)
       and (value < low or value > high)
   }
 }
 
-// The value is in every range above the winner, unless a better range lies wholly to one side of
+// The value is in every range above this priority, unless a better range lies wholly to one side of
 // that range and has taken the value there.
 pub spec fn obeys_ranges<V: Ordered + Copy + Owned>(
   commands: [Command<V>],
-  winner: Source?,
+  priority: Int?,
   value: V,
 ) -> Bool {
   every i in 0..commands.size {
-    if outranks(commands[i].source, winner) and commands[i].demand is :range(low, high) {
+    if outranks(commands[i].source, priority) and commands[i].demand is :range(low, high) {
       low <= value <= high or any j in i + 1..commands.size {
         commands[j].demand is :range(better_low, better_high)
           and (better_high <= value < low or high < value <= better_low)
@@ -67,10 +67,23 @@ pub spec fn obeys_ranges<V: Ordered + Copy + Owned>(
   }
 }
 
-pub spec fn outranks(source: Source, winner: Source?) -> Bool {
-  not (winner is some(best) and best.priority >= source.priority)
+// A priority of none is the fallback's.
+pub spec fn outranks(source: Source, priority: Int?) -> Bool {
+  not (priority is some(other) and other >= source.priority)
 }
 
 pub spec fn has_expired<V: Ordered + Copy + Owned>(command: Command<V>, now: Moment) -> Bool {
   command.until is some(expiry) and expiry <= now
+}
+
+pub spec fn objects_to<V: Ordered + Copy + Owned>(command: Command<V>, value: V) -> Bool {
+  match command.demand {
+    :value(asked) => value != asked
+    :range(low, high) => value < low or value > high
+  }
+}
+
+// None means never.
+pub spec fn is_no_later(a: Moment?, b: Moment?) -> Bool {
+  if b is some(deadline) { a is some(moment) and moment <= deadline } else { true }
 }

@@ -1,9 +1,12 @@
 // One setting, and the commands that stand on it.
-import ./commands { Choice, Command, Demand, Source, choose }
+import ./commands { Choice, Command, Demand, Source, choose, first_expiry }
 import ./decision { Decision, earlier, explain }
 import ./hold { Hold }
 import ./refusal { Refusal, check_demand, check_hold, check_value }
-import ./rules { follows_winner, has_expired, is_ranked, is_valid, is_winner, obeys_ranges }
+import ./rules {
+  follows_winner, has_expired, is_no_later, is_ranked, is_valid, is_winner, obeys_ranges,
+  objects_to,
+}
 
 pub type Target<V: Ordered + Copy + Owned> {
   pub readonly fallback: V,
@@ -57,21 +60,61 @@ pub fn Target.decide(edit self, now: Moment) -> Decision<V> {
   claim is_winner(@commands, result.winner)
   claim if result.held_until is none {
     follows_winner(@commands, @fallback, result.winner, result.value)
-      and obeys_ranges(@commands, result.winner, result.value)
+      and obeys_ranges(@commands, result.winner?.priority, result.value)
   }
+
+  // Each switch starts a minimum time, which is remembered until it's up.
+  claim @hold == old @hold and @fallback == old @fallback
+  claim if @hold is some(hold) {
+    is_off = result.value == hold.off
+    minimum = if is_off { hold.min_off } else { hold.min_on }
+    ends = if is_off == (old @accepted.value == hold.off) {
+      old @hold_ends
+    } else {
+      some(now + minimum)
+    }
+
+    @is_keeping(is_off, if ends is some(end) and now < end { ends } else { none })
+  }
+
+  // A minimum time is cut short only if a command above the hold objects to what it would keep.
+  claim if @hold is some(hold) and old @hold_ends is some(end) and now < end {
+    (result.value == hold.off) == (old @accepted.value == hold.off) or any command in @commands {
+      command.source.priority > hold.priority and objects_to(command, old @accepted.value)
+    }
+  }
+
+  // A hold doesn't outlast its time, or stand in the way of any command above it.
+  claim if result.held_until is some(end) {
+    old @hold_ends == end
+      and now < end
+      and @hold is some(hold)
+      and not (result.winner is some(winner) and winner.priority > hold.priority)
+      and obeys_ranges(@commands, hold.priority, result.value)
+  }
+
+  // The next change is in the future, and is no later than any expiry or the end of a wait.
+  claim if result.next_change is some(next) { now < next }
+  claim is_no_later(result.next_change, result.held_until)
+  claim every command in @commands { is_no_later(result.next_change, command.until) }
+
+  // The state that's left behind gives the same answer.
+  claim identical(result, @decision_for(choose(@commands, @fallback)))
 
   // Expired commands are dropped for good, so that a clock that's set back can't revive one.
   @commands.retain(command => command.stands_at(now))
   if @hold_ends is some(end) and end <= now { @hold_ends = none }
 
   wanted = choose(@commands, @fallback)
+  decision = @decision_for(wanted)
+  if decision.held_until is none { @accept(wanted, now) }
+  decision
+}
+
+fn Target.decision_for(self, wanted: Choice<V>) -> Decision<V> {
   held = @held_value(wanted)
-  if held is none { @accept(wanted, now) }
-
   held_until = if held is none { none } else { @hold_ends }
-  var next_change = held_until
-  for command in @commands { next_change = earlier(next_change, command.until) }
-
+  next_change = earlier(held_until, first_expiry(@commands))
   value = held else wanted.value
   standings = explain(@commands, wanted, value)
   Decision { value, winner: wanted.winner, held_until, next_change, standings }
@@ -89,4 +132,9 @@ fn Target.accept(edit self, wanted: Choice<V>, now: Moment) {
   }
 
   @accepted = wanted
+}
+
+// Lets proved.stet say whether the target is off, and until when it has to stay as it is.
+pub spec fn Target.is_keeping(self, is_off: Bool, until: Moment?) -> Bool {
+  @hold is some(hold) and (@accepted.value == hold.off) == is_off and @hold_ends == until
 }
