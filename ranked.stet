@@ -2,6 +2,8 @@
 
 pub module
 
+must only panic explicitly
+
 import ./core/board
 import ./core/commands
 import ./core/decision

@@ -1,8 +1,9 @@
 // A set of named targets that are commanded and decided together.
-import ./commands { Demand, Source }
+import ./commands { Command, Demand, Source }
 import ./decision { Decision, earlier }
 import ./hold { Hold }
 import ./refusal { Refusal, check_demand }
+import ./rules { is_no_later, is_valid }
 import ./target { Target }
 
 // Targets and groups share one set of names, so a command can be addressed to either.
@@ -10,6 +11,9 @@ pub type Board<V: Ordered + Copy + Owned> {
   targets: Map<Text, Target<V>>,
   groups: Map<Text, Set<Text>>,  // Each group's targets, including those of the groups inside it.
 }
+  claim every _, group in @groups {
+    every name in group { @targets.has(name) }
+  }
 
 pub data Report<V: Ordered + Copy + Owned> {
   decisions: Map<Text, Decision<V>>,  // One for each target, in the order that they were added.
@@ -38,6 +42,11 @@ pub fn Board.add_group(edit self, name: Str, members: [Text]) fails Refusal {
 
 // The targets that a command to this name reaches.
 pub fn Board.targets_of(self, name: Str) -> Set<Text> fails Refusal {
+  claim succeeds == @has(name)
+  claim if succeeds {
+    every target: Text { result.has(target) == @reaches(name, target) }
+  }
+
   if @targets.has(name) { return Set<Text>.of([name]) }
   @groups.get(name) else fail :unknown_name(name)
 }
@@ -46,12 +55,44 @@ pub fn Board.targets_of(self, name: Str) -> Set<Text> fails Refusal {
 // It expires at `until`, if that's given.
 pub fn Board.write(edit self, name: Str, source: Source, demand: Demand<V>, until: Moment? = none)
     fails Refusal {
+  claim succeeds == (is_valid(demand) and @has(name))
+  claim if fails { identical(self, old self) }
+  claim if succeeds {
+    every member, target in @targets {
+      if @reaches(name, member) {
+        target.commands.has(Command { source, demand, until })
+      } else {
+        identical(target, (old @targets)[member])
+      }
+    }
+  }
+
   check_demand(demand)  // Even an empty group refuses a bad demand.
-  for member in @targets_of(name) { @targets[member].write(source, demand, until) }
+  members = @targets_of(name)
+  for member in members {
+    invariant every other, target in @targets {
+      if @reaches(name, other) and not _rest.has(other) {
+        target.commands.has(Command { source, demand, until })
+      } else {
+        (old @targets).has(other) and identical(target, (old @targets)[other])
+      }
+    }
+
+    @targets[member].write(source, demand, until)
+  }
 }
 
 // Withdraws a source's command, if it has one, from a target or from each in a group.
 pub fn Board.release(edit self, name: Str, source: Source) fails Refusal {
+  claim succeeds == @has(name)
+  claim every member, target in @targets {
+    if @reaches(name, member) {
+      target.commands.all(command => command.source != source)
+    } else {
+      identical(target, (old @targets)[member])
+    }
+  }
+
   for member in @targets_of(name) { @targets[member].release(source) }
 }
 
@@ -63,6 +104,11 @@ pub fn Board.release_everywhere(edit self, source: Source) {
 // Returns every target's effective value at this moment, which the caller is expected to apply.
 // Call it after writing or releasing, and again at the report's `next_change`.
 pub fn Board.decide(edit self, now: Moment) -> Report<V> {
+  claim every name, _ in @targets { result.decisions.has(name) }
+  claim every _, decision in result.decisions {
+    is_no_later(result.next_change, decision.next_change)
+  }
+
   var report = Report<V> { decisions: Map(), next_change: none }
   for name, edit target in @targets {
     decision = target.decide(now)
@@ -71,4 +117,13 @@ pub fn Board.decide(edit self, now: Moment) -> Report<V> {
   }
 
   report
+}
+
+// Whether a command to this name is meant for this target.
+pub spec fn Board.reaches(self, name: Str, target: Str) -> Bool {
+  if @targets.has(name) {
+    target == name
+  } else {
+    @groups.get(name) is some(group) and group.has(target)
+  }
 }

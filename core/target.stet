@@ -39,6 +39,11 @@ pub fn Target.write(edit self, source: Source, demand: Demand<V>, until: Moment?
     == (old @commands).filter(command => command.source != source)
   claim identical(self, Target { ..old self, commands: @commands })
 
+  // It ranks above the others at its priority.
+  claim if succeeds {
+    @commands.last_where(command => command.source.priority == source.priority) == written
+  }
+
   check_demand(demand)
   @release(source)
   at = @commands.find_where(other => other.source.priority > source.priority) else @commands.size
