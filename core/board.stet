@@ -93,7 +93,18 @@ pub fn Board.release(edit self, name: Str, source: Source) fails Refusal {
     }
   }
 
-  for member in @targets_of(name) { @targets[member].release(source) }
+  members = @targets_of(name)
+  for member in members {
+    invariant every other, target in @targets {
+      if @reaches(name, other) and not _rest.has(other) {
+        target.commands.all(command => command.source != source)
+      } else {
+        (old @targets).has(other) and identical(target, (old @targets)[other])
+      }
+    }
+
+    @targets[member].release(source)
+  }
 }
 
 // Withdraws all of a source's commands, as when it shuts down.
