@@ -17,8 +17,6 @@ pub fn expiry_is_final(edit target: Target<Int>, expired: Source, now: Moment, c
 
   _ = target.decide(now)
   for call in calls {
-    invariant every command in target.commands { command.source != expired }
-
     match call {
       :write(source, demand, until) => if source != expired {
         target.write(source, demand, until) catch _ {}

@@ -62,11 +62,7 @@ pub fn choose<V: Ordered + Copy + Owned>(commands: [Command<V>], fallback: V) ->
   claim obeys_ranges(commands, result.winner?.priority, result.value)
 
   var choice = Choice { value: fallback }
-  for at, command in commands {
-    invariant is_winner(commands[..at], choice.winner)
-    invariant follows_winner(commands[..at], fallback, choice.winner, choice.value)
-    invariant obeys_ranges(commands[..at], choice.winner?.priority, choice.value)
-
+  for command in commands {
     match command.demand {
       :value(value) => choice = Choice { value, winner: command.source }
       :range(low, high) => if command.source.is_above(choice.winner) {
