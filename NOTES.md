@@ -15,3 +15,17 @@ SPEC.md leaves these open. Each has the answer that the package gives today.
 5. If I sleep until the moment that I'm given, I miss no change.
 6. I'm told truly who is overridden, and by whom.
 7. A group command reaches every member and no other target. If it's refused, it changes nothing.
+
+## Other rules
+- A command has expired at its `until`, and not just after it.
+- A source has one command on a target, so its value replaces its range. One that's written already expired still replaces the last.
+- The same name at two priorities is two sources.
+- Releasing a command that isn't there does nothing.
+- Both ends of a range are allowed. Of two conflicting ranges at one priority, the later wins.
+- A switch that breaks a hold starts the next minimum time as any other does.
+- A hold can keep a value after its command has expired or been released. The command itself is gone.
+- A range that can't break a hold limits the held value if it's above that value's source or the present winner, but never takes it to off or through off.
+- A clock that's set back lengthens a running hold, and one that jumps forward shortens it.
+- The answer includes its explanation, so `next_change` also names the expiry of an overridden command.
+- A lower value is overridden even if it equals the winner's.
+- A group may be empty.
