@@ -70,7 +70,7 @@ A call fails with a `Refusal`, and changes nothing, if it's given an unknown or 
 These are proved for Int values, for all commands and moments:
 - The winner is the best value that hasn't expired or been released. Unless a hold is keeping the target as it is, or a range above the winner excludes its value, it gets that value. A write or a release leaves other sources' commands alone.
 - Once `decide` has seen a command expire, it never comes back, even if the clock is set back.
-- Sources at or below a hold's priority can't make two switches closer than the minimum time. A hold never outlasts its time, or keeps out a command above it.
+- Sources at or below a hold's priority can't switch a target again until the clock has reached the end of its minimum time. A hold never outlasts its time, or keeps out a command above it.
 - The value is inside every range above the winner, unless a better range conflicts with that one. While a switch is waiting, that's proved of the ranges above the hold.
 - With no write or release, a target's decision stays the same until its `next_change`, which is always in the future. A report's is no later than any of its decisions'.
 - A group's write or release reaches each of its targets and no others. A write that's refused changes nothing.
