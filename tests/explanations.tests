@@ -1,9 +1,5 @@
-import ranked { Decision, Source, Status, Target }
-import ./helpers { ann, automation, bob, minute, pump_hold, safety, schedule }
-
-fn statuses(decision: Decision<Int>) -> List<(Source, Status)> {
-  decision.standings.map(standing => (standing.command.source, standing.status))
-}
+import ranked { Target }
+import ./helpers { ann, automation, bob, minute, pump_hold, safety, schedule, statuses }
 
 test "a lower value is overridden, even if it agrees with the winner" {
   var light = Target<Int>.new(0)

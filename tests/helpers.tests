@@ -1,4 +1,4 @@
-import ranked { Hold, Source }
+import ranked { Decision, Hold, Source, Status }
 
 pub const schedule = Source { name: "schedule", priority: 10 }
 pub const automation = Source { name: "automation", priority: 20 }
@@ -10,3 +10,7 @@ pub const safety = Source { name: "safety", priority: 31 }
 pub const pump_hold = Hold<Int> { off: 0, priority: 30, min_on: 5m, min_off: 3m }
 
 pub fn minute(count: Int) -> Moment { Moment.epoch() + count * 1m }
+
+pub fn statuses(decision: Decision<Int>) -> List<(Source, Status)> {
+  decision.standings.map(standing => (standing.command.source, standing.status))
+}

@@ -1,0 +1,104 @@
+// The level that a target keeps while a switch waits.
+import ranked { Hold, Source, Target }
+import ./helpers { minute, schedule, statuses }
+
+const saver = Source { name: "saver", priority: 40 }
+const panel = Source { name: "panel", priority: 45 }
+const safety = Source { name: "safety", priority: 90 }
+
+fn new_pump() -> Target<Int> {
+  Target<Int>.new(0, Hold { off: 0, priority: 50, min_on: 10m, min_off: 10m })
+}
+
+// Every pump here starts at minute 0, so it's held until minute 10.
+fn expect_held(edit pump: Target<Int>, at: Int, level: Int) {
+  decision = pump.decide(minute(at))
+  expect decision.value == level and decision.held_until == minute(10)
+}
+
+fn expect_free(edit pump: Target<Int>, at: Int, level: Int) {
+  decision = pump.decide(minute(at))
+  expect decision.value == level and decision.held_until is none
+}
+
+test "asking for off doesn't bring back a boost that has expired" {
+  var pump = new_pump()
+  pump.write(saver, :range(0, 30))
+  pump.write(panel, :value(100), until: minute(2))
+  expect_free(edit pump, at: 0, level: 100)
+  expect_held(edit pump, at: 2, level: 30)
+  pump.write(panel, :value(0))
+  expect_held(edit pump, at: 3, level: 30)
+  expect statuses(pump.decide(minute(3))) == [(panel, :waiting), (saver, :obeyed)]
+  expect_free(edit pump, at: 10, level: 0)
+}
+
+// A pump that was held at 80 until a range took it down to 30. The range expires at minute 3.
+fn slowed_pump() -> Target<Int> {
+  var pump = new_pump()
+  pump.write(schedule, :value(80), until: minute(1))
+  expect_free(edit pump, at: 0, level: 80)
+  expect_held(edit pump, at: 1, level: 80)
+  pump.write(saver, :range(0, 30), until: minute(3))
+  expect_held(edit pump, at: 2, level: 30)
+  pump
+}
+
+test "a held level stays when its range expires" {
+  var pump = slowed_pump()
+  expect_held(edit pump, at: 3, level: 30)
+  expect pump.decide(minute(3)).next_change == minute(10)
+  expect_free(edit pump, at: 10, level: 0)
+}
+
+test "a held level stays when its range is widened or released" {
+  var pump = new_pump()
+  pump.write(schedule, :value(80))
+  expect_free(edit pump, at: 0, level: 80)
+  pump.release(schedule)
+  pump.write(safety, :range(0, 20))
+  expect_held(edit pump, at: 1, level: 20)
+  pump.write(safety, :range(0, 60))
+  expect_held(edit pump, at: 2, level: 20)
+  pump.release(safety)
+  expect_held(edit pump, at: 3, level: 20)
+}
+
+test "a new level ends the wait, and is the next one to be held" {
+  var pump = slowed_pump()
+  expect_held(edit pump, at: 3, level: 30)
+  pump.write(schedule, :value(70))
+  expect_free(edit pump, at: 4, level: 70)
+  pump.release(schedule)
+  expect_held(edit pump, at: 5, level: 70)
+}
+
+test "with no switch waiting, a level comes back when its range expires" {
+  var pump = new_pump()
+  pump.write(schedule, :value(80))
+  pump.write(saver, :range(0, 30), until: minute(3))
+  expect_free(edit pump, at: 0, level: 30)
+  expect_free(edit pump, at: 3, level: 80)
+}
+
+test "a held level stays even if the command that asked for more still stands" {
+  var pump = new_pump()
+  pump.write(schedule, :value(80))
+  expect_free(edit pump, at: 0, level: 80)
+  pump.write(panel, :range(0, 0))
+  pump.write(saver, :range(0, 30), until: minute(3))
+  expect_held(edit pump, at: 1, level: 30)
+  expect_held(edit pump, at: 3, level: 30)
+  pump.release(panel)
+  expect_free(edit pump, at: 4, level: 80)
+}
+
+test "a held level that a range raised stays up" {
+  var pump = new_pump()
+  pump.write(schedule, :value(20))
+  expect_free(edit pump, at: 0, level: 20)
+  pump.write(panel, :value(0))
+  pump.write(saver, :range(60, 100), until: minute(3))
+  expect_held(edit pump, at: 1, level: 60)
+  expect_held(edit pump, at: 3, level: 60)
+}
