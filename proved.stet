@@ -1,7 +1,7 @@
 // Laws about several calls. This file is only here for its proofs, and users can't import it.
 import ./core/commands { Demand, Source, choose }
 import ./core/hold { Hold }
-import ./core/rules { has_expired }
+import ./core/rules { has_expired, is_excluded, is_named, is_range_end }
 import ./core/target { Target }
 
 // Anything that a caller can do to a target. The moments needn't be in order.
@@ -58,6 +58,43 @@ pub fn minimum_times_are_kept(fallback: Int, hold: Hold<Int>, calls: [Call]) -> 
   }
 
   true
+}
+
+// Looking only at the values that are returned, a held level moves only if a standing range rules
+// it out, and then to the end of a standing range. Any other move is to the fallback, or to a level
+// that a standing command names. So a command that's gone never moves the equipment again.
+pub fn only_standing_commands_move_a_level(
+  fallback: Int,
+  hold: Hold<Int>?,
+  calls: [Call],
+) -> ProofOnly<Bool> {
+  claim result
+
+  var target = Target.new(fallback, hold) catch _ { return proof_only(true) }
+  spec var level = fallback
+  spec var is_kept = true
+  for call in calls {
+    invariant is_kept and target.fallback == fallback and target.is_at(level)
+
+    match call {
+      :write(source, demand, until) => target.write(source, demand, until) catch _ {}
+      :release(source) => target.release(source)
+      :decide(now) => {
+        spec standing = target.commands.filter(command => not has_expired(command, now))
+        decision = target.decide(now)
+        spec may_move = if decision.held_until is none {
+          decision.value == fallback or is_named(standing, decision.value)
+        } else {
+          is_excluded(standing, none, level) and is_range_end(standing, decision.value)
+        }
+
+        spec is_kept = is_kept and (decision.value == level or may_move)
+        spec level = decision.value
+      }
+    }
+  }
+
+  proof_only(is_kept)
 }
 
 // A caller who sleeps until the next change misses nothing.

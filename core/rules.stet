@@ -83,6 +83,18 @@ pub spec fn objects_to<V: Ordered + Copy + Owned>(command: Command<V>, value: V)
   }
 }
 
+// One of the commands asks for this value, or is a range that ends at it.
+pub spec fn is_named<V: Ordered + Copy + Owned>(commands: [Command<V>], value: V) -> Bool {
+  is_range_end(commands, value)
+    or any command in commands { command.demand is :value(asked) and value == asked }
+}
+
+pub spec fn is_range_end<V: Ordered + Copy + Owned>(commands: [Command<V>], value: V) -> Bool {
+  any command in commands {
+    command.demand is :range(low, high) and (value == low or value == high)
+  }
+}
+
 // None means never.
 pub spec fn is_no_later(a: Moment?, b: Moment?) -> Bool {
   if b is some(deadline) { a is some(moment) and moment <= deadline } else { true }

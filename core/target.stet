@@ -4,8 +4,8 @@ import ./decision { Decision, earlier, explain }
 import ./hold { Hold }
 import ./refusal { Refusal, check_demand, check_hold, check_value }
 import ./rules {
-  follows_winner, has_expired, is_no_later, is_ranked, is_valid, is_winner, obeys_ranges,
-  objects_to,
+  follows_winner, has_expired, is_excluded, is_named, is_no_later, is_range_end, is_ranked,
+  is_valid, is_winner, obeys_ranges, objects_to,
 }
 
 pub type Target<V: Ordered + Copy + Owned> {
@@ -98,6 +98,17 @@ pub fn Target.decide(edit self, now: Moment) -> Decision<V> {
       and obeys_ranges(@commands, hold.priority, result.value)
   }
 
+  // The value only moves from the last decision's for a command that stands, or to the fallback.
+  // While a switch waits, that has to be a range, and the last value has to be ruled out.
+  claim @is_at(result.value)
+  claim if result.value != old @accepted.value {
+    if result.held_until is none {
+      result.value == @fallback or is_named(@commands, result.value)
+    } else {
+      is_excluded(@commands, none, old @accepted.value) and is_range_end(@commands, result.value)
+    }
+  }
+
   // The next change is in the future, and is no later than any expiry or the end of a wait.
   claim if result.next_change is some(next) { now < next }
   claim is_no_later(result.next_change, result.held_until)
@@ -138,6 +149,9 @@ fn Target.accept(edit self, wanted: Choice<V>, now: Moment) {
 
   @accepted = wanted
 }
+
+// Lets proved.stet say which value the target takes its device to have.
+pub spec fn Target.is_at(self, value: V) -> Bool { @accepted.value == value }
 
 // Lets proved.stet say whether the target is off, and until when it has to stay as it is.
 pub spec fn Target.is_keeping(self, is_off: Bool, until: Moment?) -> Bool {

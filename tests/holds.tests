@@ -54,7 +54,7 @@ test "a range that can't break a hold limits the held value, but doesn't switch 
   pump.write(bob, :range(0, 50))
   expect pump.decide(minute(2)).value == 50
   pump.release(bob)
-  expect pump.decide(minute(3)).value == 80
+  expect pump.decide(minute(3)).value == 50
   expect pump.decide(minute(5)).value == 0
 }
 

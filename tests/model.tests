@@ -11,7 +11,7 @@ type Model {
   fallback: Int,
   hold: Hold<Int>,
   newest_first: List<Command<Int>> = [],
-  last_free_value: Int,
+  last_value: Int,
   last_free_priority: Int = -1,
   may_switch_at: Moment = minute(0),
 }
@@ -51,15 +51,13 @@ fn Model.check(edit self, decision: Decision<Int>, now: Moment) {
   asked = if best?.demand is some(:value(value)) { value } else { @fallback }
   wanted = nearest_allowed(asked, commands.filter(command => command.source.priority > priority))
 
-  kept = nearest_allowed(@last_free_value, commands.filter(command => {
+  kept = nearest_allowed(@last_value, commands.filter(command => {
     command.source.priority > @hold.priority
       or (command.source.priority > min(priority, @last_free_priority)
-        and all_values.any(
-          value => permits(command, value) and value.sign() == @last_free_value.sign()
-        ))
+        and all_values.any(value => permits(command, value) and value.sign() == @last_value.sign()))
   }))
 
-  was_off = @last_free_value == 0
+  was_off = @last_value == 0
   wants_switch = (wanted == 0) != was_off
   is_held =
     wants_switch and now < @may_switch_at and priority <= @hold.priority and (kept == 0) == was_off
@@ -68,13 +66,13 @@ fn Model.check(edit self, decision: Decision<Int>, now: Moment) {
       @may_switch_at = now + if was_off { @hold.min_on } else { @hold.min_off }
     }
 
-    @last_free_value = wanted
     @last_free_priority = priority
   }
 
+  @last_value = if is_held { kept } else { wanted }
   var changes = commands.filter_map(command => command.until)
   if is_held { changes.push(@may_switch_at) }
-  expect decision.value == if is_held { kept } else { wanted }
+  expect decision.value == @last_value
   expect decision.winner == best?.source
   expect decision.held_until == if is_held { some(@may_switch_at) } else { none }
   expect decision.next_change == changes.min()
@@ -122,7 +120,7 @@ test "a board agrees with the model through a long run of calls" (seed: u32) {
     }
 
     board.add_target(name, fallback, hold)
-    models[name] = Model { fallback, hold, last_free_value: fallback }
+    models[name] = Model { fallback, hold, last_value: fallback }
   }
 
   // A group's name spells out its targets.
