@@ -13,8 +13,9 @@ pub type Target<V: Ordered + Copy + Owned> {
   pub readonly hold: Hold<V>?,
   // In rising order of rank: by priority, and then by when they were written.
   pub readonly commands: List<Command<V>> = [],
-  // The last choice that took effect. A hold keeps to it while another choice waits.
-  accepted: Choice<V>,
+  // The value that the last decision gave, and whose it started as. A hold keeps to it while a
+  // switch waits.
+  applied: Choice<V>,
   // When the running minimum time is up, if there is one.
   hold_ends: Moment? = none,
 }
@@ -25,7 +26,7 @@ pub type Target<V: Ordered + Copy + Owned> {
 pub fn Target.new(fallback: V, hold: Hold<V>? = none) -> Target<V> fails Refusal {
   check_value(fallback)
   if hold is some(given) { check_hold(given) }
-  Target { fallback, hold, accepted: Choice { value: fallback } }
+  Target { fallback, hold, applied: Choice { value: fallback } }
 }
 
 // Writes a source's command, in place of any that it had. It expires at `until`, if that's given.
@@ -73,7 +74,7 @@ pub fn Target.decide(edit self, now: Moment) -> Decision<V> {
   claim if @hold is some(hold) {
     is_off = result.value == hold.off
     minimum = if is_off { hold.min_off } else { hold.min_on }
-    ends = if is_off == (old @accepted.value == hold.off) {
+    ends = if is_off == (old @applied.value == hold.off) {
       old @hold_ends
     } else {
       some(now + minimum)
@@ -84,8 +85,8 @@ pub fn Target.decide(edit self, now: Moment) -> Decision<V> {
 
   // A minimum time is cut short only if a command above the hold objects to what it would keep.
   claim if @hold is some(hold) and old @hold_ends is some(end) and now < end {
-    (result.value == hold.off) == (old @accepted.value == hold.off) or any command in @commands {
-      command.source.priority > hold.priority and objects_to(command, old @accepted.value)
+    (result.value == hold.off) == (old @applied.value == hold.off) or any command in @commands {
+      command.source.priority > hold.priority and objects_to(command, old @applied.value)
     }
   }
 
@@ -101,11 +102,11 @@ pub fn Target.decide(edit self, now: Moment) -> Decision<V> {
   // The value only moves from the last decision's for a command that stands, or to the fallback.
   // While a switch waits, that has to be a range, and the last value has to be ruled out.
   claim @is_at(result.value)
-  claim if result.value != old @accepted.value {
+  claim if result.value != old @applied.value {
     if result.held_until is none {
       result.value == @fallback or is_named(@commands, result.value)
     } else {
-      is_excluded(@commands, none, old @accepted.value) and is_range_end(@commands, result.value)
+      is_excluded(@commands, none, old @applied.value) and is_range_end(@commands, result.value)
     }
   }
 
@@ -123,7 +124,16 @@ pub fn Target.decide(edit self, now: Moment) -> Decision<V> {
 
   wanted = choose(@commands, @fallback)
   decision = @decision_for(wanted)
-  if decision.held_until is none { @accept(wanted, now) }
+  if decision.held_until is none {
+    @accept(wanted, now)
+  } else {
+    proof if @hold is some(hold) {
+      hold.held_value_stays(@commands, @applied, wanted, decision.value)
+    }
+
+    @applied.value = decision.value
+  }
+
   decision
 }
 
@@ -138,22 +148,22 @@ fn Target.decision_for(self, wanted: Choice<V>) -> Decision<V> {
 
 fn Target.held_value(self, wanted: Choice<V>) -> V? {
   if @hold_ends is none { return none }
-  (try @hold).held_value(@commands, @accepted, wanted)
+  (try @hold).held_value(@commands, @applied, wanted)
 }
 
 // Lets a choice take effect. Any switch starts a new minimum time, even one that broke a hold.
 fn Target.accept(edit self, wanted: Choice<V>, now: Moment) {
-  if @hold is some(hold) and hold.is_switch(@accepted.value, wanted.value) {
+  if @hold is some(hold) and hold.is_switch(@applied.value, wanted.value) {
     @hold_ends = hold.end_for(wanted.value, now)
   }
 
-  @accepted = wanted
+  @applied = wanted
 }
 
 // Lets proved.stet say which value the target takes its device to have.
-pub spec fn Target.is_at(self, value: V) -> Bool { @accepted.value == value }
+pub spec fn Target.is_at(self, value: V) -> Bool { @applied.value == value }
 
 // Lets proved.stet say whether the target is off, and until when it has to stay as it is.
 pub spec fn Target.is_keeping(self, is_off: Bool, until: Moment?) -> Bool {
-  @hold is some(hold) and (@accepted.value == hold.off) == is_off and @hold_ends == until
+  @hold is some(hold) and (@applied.value == hold.off) == is_off and @hold_ends == until
 }
