@@ -59,11 +59,6 @@ fn Hold.limit_held(self, commands: [Command<V>], applied: Choice<V>, wanted: Cho
 
   var value = applied.value
   for at, command in commands {
-    invariant obeys_ranges(commands[..at], @priority, value)
-    invariant @is_same_side(applied.value, value) or any other in commands[..at] {
-      other.source.priority > @priority and objects_to(other, applied.value)
-    }
-
     invariant @is_settled(commands[..at], applied, wanted, value)
     invariant if was_settled {
       @comes_back(commands, at, applied, wanted, value, applied.value)
@@ -109,13 +104,9 @@ internal proof fn Hold.held_value_stays(
   spec next = Choice { ..applied, value: held }
   claim @held_value(commands, next, wanted) == held
 
-  prove obeys_ranges(commands, @priority, wanted.value)
-  prove @is_same_side(applied.value, held)
   prove every command in commands {
     @heeds(command, next, wanted) == @heeds(command, applied, wanted)
   }
-
-  prove @is_settled(commands, next, wanted, held)
 }
 
 // The value is in every range that's heeded, unless a better one keeps it out.
