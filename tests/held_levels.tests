@@ -1,6 +1,6 @@
 // The level that a target keeps while a switch waits.
 import ranked { Hold, Source, Target }
-import ./helpers { minute, schedule, statuses }
+import ./helpers { automation, minute, schedule, statuses }
 
 const saver = Source { name: "saver", priority: 40 }
 const panel = Source { name: "panel", priority: 45 }
@@ -101,4 +101,16 @@ test "a held level that a range raised stays up" {
   pump.write(saver, :range(60, 100), until: minute(3))
   expect_held(edit pump, at: 1, level: 60)
   expect_held(edit pump, at: 3, level: 60)
+}
+
+test "a range that a better one kept out limits the held level once that one has gone" {
+  var pump = new_pump()
+  pump.write(schedule, :value(80))
+  expect_free(edit pump, at: 0, level: 80)
+  pump.write(panel, :range(0, 0))
+  pump.write(saver, :range(0, 30), until: minute(3))
+  pump.write(automation, :range(50, 100))
+  expect_held(edit pump, at: 1, level: 30)
+  expect_held(edit pump, at: 2, level: 30)
+  expect_held(edit pump, at: 3, level: 50)
 }
