@@ -1,7 +1,7 @@
 # Notes
 
 ## Open questions
-None.
+- **Does a held level stay when its range goes, if a second range still rules it out?** It moves, since a standing range still limits a held value. Say that a range of 0 to 30 holds a pump at 30, against a lower range of 50 to 100. When the first expires, the pump goes to 50.
 
 ## Rules that must always hold
 1. The highest command still standing decides. When I release mine, the best one left takes over, and nobody else's is touched.
@@ -11,6 +11,8 @@ None.
 5. If I sleep until the moment that I'm given, I miss no change.
 6. I'm told truly who is overridden, and by whom.
 7. A group command reaches every member and no other target. If it's refused, it changes nothing.
+8. While a switch is waiting, my equipment's level only moves if a standing range rules out the level that it has.
+9. A command that has expired or been released never moves my equipment again.
 
 ## Other rules
 - A hold wins over a range that isn't above it. The range still limits the held value if it's above that value's source or the present winner, but never takes it to off or through off.

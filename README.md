@@ -64,7 +64,8 @@ A call fails with a `Refusal`, and changes nothing, if it's given an unknown or 
 ## How a value is picked
 1. The value with the largest priority wins. In a tie, the latest write does.
 2. Every range at a strictly higher priority limits that value, and every range limits the fallback. If two ranges don't overlap, the higher one wins, at its end nearest the other.
-3. If that would switch the target on or off before its `Hold`'s `min_on` or `min_off` is up, it keeps its last value. Only a value or a range strictly above the hold's `priority` can switch it sooner. Every value but `off` counts as on, so a change of level is never held.
+3. If that would switch the target on or off before its `Hold`'s `min_on` or `min_off` is up, it keeps the value that its last decision gave. Only a value or a range strictly above the hold's `priority` can switch it sooner. Every value but `off` counts as on, so a change of level is never held.
+4. While that switch waits, a standing range may still lower or raise the held value. It doesn't go back if the range then expires, or is released, widened or outranked, even if the command that first set it still stands. Once no switch is waiting, the value is picked as usual.
 
 ## What's proved
 These are proved for Int values, for all commands and moments:
@@ -72,7 +73,9 @@ These are proved for Int values, for all commands and moments:
 - Once `decide` has seen a command expire, it never comes back, even if the clock is set back.
 - Sources at or below a hold's priority can't switch a target again until the clock has reached the end of its minimum time. A hold never outlasts its time, or keeps out a command above it.
 - The value is inside every range above the winner, unless a better range conflicts with that one. While a switch is waiting, that's proved of the ranges above the hold.
+- While a switch is waiting, the value only differs from the last decision's if a standing range rules that one out, and it's then at the end of a standing range.
+- A value only ever moves to the fallback, to what a standing command asks for, or to the end of a standing range. So it never moves to a level that only an expired or released command asked for.
 - With no write or release, a target's decision stays the same until its `next_change`, which is always in the future. A report's is no later than any of its decisions'.
 - A group's write or release reaches each of its targets and no others. A write that's refused changes nothing.
 
-These are only tested, by examples and, for Int, against an independent model: the standings, exactly where ranges put a value that they exclude, which level a hold keeps, which targets a new group gets, `release_everywhere`, that a report holds each target's own decision, the other refusals, and other value types. That a limited command has a range to blame is checked on every call.
+These are only tested, by examples and, for Int, against an independent model: the standings, exactly where ranges put a value that they exclude, which of the ranges that can't break a hold limit its value, which targets a new group gets, `release_everywhere`, that a report holds each target's own decision, the other refusals, and other value types. That a limited command has a range to blame is checked on every call.
