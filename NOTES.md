@@ -29,4 +29,6 @@
 - A clock that's set back lengthens a running hold, and one that jumps forward shortens it.
 - The answer includes its explanation, so `next_change` also names the expiry of an overridden command.
 - A lower value is overridden even if it equals the winner's.
+- A range at or below the winner's priority is obeyed if the value happens to be in it, and is otherwise overridden. It's never blamed.
+- Of several ranges that rule a command out, the best one that ends at the picked value is blamed, or else the best of all. The picked value is the one before any hold.
 - A group may be empty.

@@ -1,4 +1,4 @@
-import ranked { Target }
+import ranked { Source, Target }
 import ./helpers { ann, automation, bob, minute, pump_hold, safety, schedule, statuses }
 
 test "a lower value is overridden, even if it agrees with the winner" {
@@ -33,6 +33,32 @@ test "a range that allows a value isn't blamed, even if it had the last word" {
   expect decision.value == 50
   expect statuses(decision)
     == [(ann, :obeyed), (automation, :limited(ann)), (schedule, :limited(automation))]
+}
+
+test "a range at the winner's priority isn't blamed, even if it ends at the value" {
+  timer = Source { name: "timer", priority: schedule.priority }
+  var light = Target<Int>.new(0)
+  light.write(schedule, :value(100))
+  light.write(timer, :range(50, 60))
+  light.write(automation, :range(0, 10))
+  light.write(ann, :range(50, 100))
+  decision = light.decide(minute(0))
+  expect decision.value == 50
+  expect statuses(decision) == [
+    (ann, :obeyed),
+    (automation, :limited(ann)),
+    (timer, :obeyed),
+    (schedule, :limited(automation)),
+  ]
+}
+
+test "of several ranges in the way, the best that ends at the value is blamed" {
+  var light = Target<Int>.new(0)
+  light.write(schedule, :value(100))
+  light.write(automation, :range(0, 40))
+  light.write(ann, :range(10, 40))
+  light.write(safety, :range(0, 70))
+  expect statuses(light.decide(minute(0))).last() == (schedule, :limited(ann))
 }
 
 test "a range that a hold keeps out is waiting" {

@@ -77,11 +77,42 @@ fn Model.check(edit self, decision: Decision<Int>, now: Moment) {
   expect decision.held_until == if is_held { some(@may_switch_at) } else { none }
   expect decision.next_change == changes.min()
   expect decision.standings.map(standing => standing.command) == commands
-  for standing in decision.standings {
+  for at, standing in decision.standings {
+    expect standing.status
+      == expected_status(commands[at], commands[..at], best?.source, wanted, @last_value)
     check_status(standing.command, standing.status, decision, wanted)
   }
 }
 
+// `better` is the commands that rank above this one, from the best down.
+fn expected_status(
+  command: Command<Int>,
+  better: [Command<Int>],
+  winner: Source?,
+  wanted: Int,
+  value: Int,
+) -> Status {
+  priority = winner?.priority else -1
+  if winner is some(by) and by != command.source and command.source.priority <= priority {
+    is_obeyed = command.demand is :range(_, _) and permits(command, value)
+    return if is_obeyed { :obeyed } else { :overridden(by) }
+  }
+
+  if permits(command, value) { return :obeyed }
+  if permits(command, wanted) { return :waiting }
+  in_the_way = better.filter(other => {
+    other.source.priority > priority
+      and not all_values.any(level => permits(command, level) and permits(other, level))
+  })
+
+  at_its_end = in_the_way.first_where(other => {
+    permits(other, wanted) and not (permits(other, wanted - 1) and permits(other, wanted + 1))
+  })
+
+  :limited((at_its_end else in_the_way[0]).source)
+}
+
+// What any status has to meet, whatever rule picked it.
 fn check_status(command: Command<Int>, status: Status, decision: Decision<Int>, wanted: Int) {
   match status {
     :obeyed => expect permits(command, decision.value)
