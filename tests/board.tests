@@ -41,6 +41,16 @@ test "a source can release one target, or all of them" {
   expect values_at(edit board, minute(0)) == [0, 10, 0]
 }
 
+test "releasing everywhere reaches a held target, and leaves its hold running" {
+  var board = house()
+  board.write("pump", ann, :value(80))
+  expect values_at(edit board, minute(0)) == [0, 0, 80]
+  board.release_everywhere(ann)
+  pump = board.decide(minute(1)).decisions["pump"]
+  expect pump.value == 80 and pump.held_until == minute(5) and pump.standings.is_empty()
+  expect values_at(edit board, minute(5)) == [0, 0, 0]
+}
+
 test "a name that's unknown or taken is refused" {
   var board = house()
   expect board.write("attic", ann, :value(1)) fails :unknown_name("attic")

@@ -4,16 +4,20 @@ import random
 import ranked { Board, Command, Decision, Demand, Hold, Source, Status }
 import ./helpers { minute }
 
-// Off is 0, so there are values on both sides of it.
-const all_values: List<Int> = [-2, -1, 0, 1, 2, 3]
+// Any of these can be off, so there may be values on both sides of it, or only on one.
+const all_values: List<Int> = [0, 1, 2, 3, 4, 5]
 
 type Model {
   fallback: Int,
-  hold: Hold<Int>,
+  hold: Hold<Int>?,
   newest_first: List<Command<Int>> = [],
   last_value: Int,
   last_free_priority: Int = -1,
-  may_switch_at: Moment = minute(0),
+  may_switch_at: Moment? = none,
+}
+
+fn Model.release(edit self, source: Source) {
+  @newest_first.retain(command => command.source != source)
 }
 
 fn Model.best_first(self) -> List<Command<Int>> {
@@ -42,6 +46,30 @@ fn permits(command: Command<Int>, value: Int) -> Bool {
   }
 }
 
+// The value that a running hold keeps, or none if the wanted one may go through. `priority` is the
+// winner's.
+fn Model.held_value(self, wanted: Int, priority: Int) -> Int? {
+  hold = try @hold
+  was_off = @last_value == hold.off
+  if @may_switch_at is none or (wanted == hold.off) == was_off or priority > hold.priority {
+    return none
+  }
+
+  side = (@last_value - hold.off).sign()
+  kept = nearest_allowed(@last_value, @best_first().filter(command => {
+    command.source.priority > hold.priority
+      or (command.source.priority > min(priority, @last_free_priority)
+        and all_values.any(value => permits(command, value) and (value - hold.off).sign() == side))
+  }))
+
+  if (kept == hold.off) == was_off { kept } else { none }
+}
+
+// A time that has been served stays served, even if the clock is then set back.
+fn Model.forget_served_time(edit self, now: Moment) {
+  if @may_switch_at is some(end) and end <= now { @may_switch_at = none }
+}
+
 // Works out the decision at this moment, and expects the real one to agree.
 fn Model.check(edit self, decision: Decision<Int>, now: Moment) {
   @newest_first.retain(command => not (command.until is some(end) and end <= now))
@@ -51,30 +79,24 @@ fn Model.check(edit self, decision: Decision<Int>, now: Moment) {
   asked = if best?.demand is some(:value(value)) { value } else { @fallback }
   wanted = nearest_allowed(asked, commands.filter(command => command.source.priority > priority))
 
-  kept = nearest_allowed(@last_value, commands.filter(command => {
-    command.source.priority > @hold.priority
-      or (command.source.priority > min(priority, @last_free_priority)
-        and all_values.any(value => permits(command, value) and value.sign() == @last_value.sign()))
-  }))
-
-  was_off = @last_value == 0
-  wants_switch = (wanted == 0) != was_off
-  is_held =
-    wants_switch and now < @may_switch_at and priority <= @hold.priority and (kept == 0) == was_off
-  if not is_held {
-    if wants_switch {
-      @may_switch_at = now + if was_off { @hold.min_on } else { @hold.min_off }
+  @forget_served_time(now)
+  held = @held_value(wanted, priority)
+  held_until = if held is none { none } else { @may_switch_at }
+  if held is none {
+    if @hold is some(hold) and (wanted == hold.off) != (@last_value == hold.off) {
+      @may_switch_at = now + if wanted == hold.off { hold.min_off } else { hold.min_on }
+      @forget_served_time(now)
     }
 
     @last_free_priority = priority
   }
 
-  @last_value = if is_held { kept } else { wanted }
+  @last_value = held else wanted
   var changes = commands.filter_map(command => command.until)
-  if is_held { changes.push(@may_switch_at) }
+  if held_until is some(end) { changes.push(end) }
   expect decision.value == @last_value
   expect decision.winner == best?.source
-  expect decision.held_until == if is_held { some(@may_switch_at) } else { none }
+  expect decision.held_until == held_until
   expect decision.next_change == changes.min()
   expect decision.standings.map(standing => standing.command) == commands
   for at, standing in decision.standings {
@@ -129,59 +151,120 @@ fn check_status(command: Command<Int>, status: Status, decision: Decision<Int>, 
   }
 }
 
-fn random_value(edit rng: random.Rng) -> Int {
-  if rng.below(3) == 0 { 0 } else { all_values[rng.below(all_values.size)] }
+// A board and its targets' models, which are given the same random calls.
+type Run {
+  rng: random.Rng,
+  off: Int,  // Every hold's. It's drawn more often than the other values, so that targets switch.
+  board: Board<Int> = Board.new(),
+  models: Map<Text, Model> = Map(),
+  reach: Map<Text, List<Text>> = Map(),  // The targets that each name stands for.
+  now: Moment = minute(0),
 }
 
-fn random_demand(edit rng: random.Rng) -> Demand<Int> {
-  a = random_value(edit rng)
-  b = random_value(edit rng)
-  if rng.below(2) == 0 { :value(a) } else { :range(min(a, b), max(a, b)) }
+fn Run.random_value(edit self) -> Int {
+  if @rng.below(3) == 0 { @off } else { @rng.below(all_values.size) }
+}
+
+fn Run.random_demand(edit self) -> Demand<Int> {
+  a = @random_value()
+  b = @random_value()
+  if @rng.below(2) == 0 { :value(a) } else { :range(min(a, b), max(a, b)) }
+}
+
+fn Run.random_source(edit self) -> Source {
+  Source { name: ["x", "y"][@rng.below(2)], priority: @rng.below(5) }
+}
+
+fn Run.random_name(edit self) -> Text { @reach.key_at(@rng.below(@reach.size)) }
+
+fn Run.add_target(edit self, name: Str, has_hold: Bool) {
+  fallback = @random_value()
+  (min_on, min_off) = (@rng.below(9) * 1m, @rng.below(9) * 1m)
+  hold = if has_hold {
+    some(Hold { off: @off, priority: @rng.below(5), min_on, min_off })
+  } else {
+    none
+  }
+
+  @board.add_target(name, fallback, hold)
+  @models[name] = Model { fallback, hold, last_value: fallback }
+  @reach[name] = [name]
+}
+
+fn Run.add_group(edit self, name: Str, members: [Text]) {
+  @board.add_group(name, members)
+  @reach[name] = members.flat_map(member => @reach[member])
+}
+
+fn Run.write(edit self) {
+  name = @random_name()
+  until = if @rng.below(4) == 0 { none } else { some(@now + @rng.below(8) * 1m) }
+  command = Command { source: @random_source(), demand: @random_demand(), until }
+  @board.write(name, command.source, command.demand, until)
+  for member in @reach[name] {
+    @models[member].release(command.source)
+    @models[member].newest_first.insert(0, command)
+  }
+}
+
+fn Run.release(edit self) {
+  (name, source) = (@random_name(), @random_source())
+  @board.release(name, source)
+  for member in @reach[name] { @models[member].release(source) }
+}
+
+fn Run.release_everywhere(edit self) {
+  source = @random_source()
+  @board.release_everywhere(source)
+  for _, edit model in @models { model.release(source) }
+}
+
+// The models aren't told of these, so any change that one makes shows at the next decision.
+fn Run.make_refused_calls(edit self) {
+  (name, source) = (@random_name(), @random_source())
+  expect @board.write(name, source, :range(1, 0)) fails :empty_range
+  expect @board.write("new", source, :value(0)) fails :unknown_name("new")
+  expect @board.release("new", source) fails :unknown_name("new")
+  expect @board.add_target(name, 0) fails :name_taken(name)
+  expect @board.add_target("new", 0, Hold { off: 0, priority: 0, min_on: -1s }) fails :negative_time
+  expect @board.add_group(name, []) fails :name_taken(name)
+  expect @board.add_group("new", [name, "new"]) fails :unknown_name("new")
+  expect not @board.has("new")
+}
+
+fn Run.decide(edit self) {
+  @now += if @rng.below(12) == 0 { @rng.below(10) * -1m } else { @rng.below(3) * 1m }
+  report = @board.decide(@now)
+  expect report.decisions.keys() == @models.keys()
+  for name, edit model in @models { model.check(report.decisions[name], @now) }
+  expect report.next_change == report.decisions.filter_map((_, one) => one.next_change).min()
+  check_next_change(@board, @now)
 }
 
 test "a board agrees with the model through a long run of calls" (seed: u32) {
-  var rng = random.new(seed), board = Board<Int>.new(), models = Map<Text, Model>()
-  for name in ["a", "b", "c"] {
-    fallback = random_value(edit rng)
-    hold = Hold {
-      off: 0,
-      priority: rng.below(5),
-      min_on: rng.below(9) * 1m,
-      min_off: rng.below(9) * 1m,
+  var rng = random.new(seed)
+  off = rng.below(all_values.size)
+  var run = Run { rng, off }
+  for name in ["a", "b", "c"] { run.add_target(name, has_hold: true) }
+  run.add_target("free", has_hold: false)
+  run.add_group("ab", ["a", "b"])
+  run.add_group("all", ["ab", "b", "c", "free"])
+
+  for step in 0..300 {
+    // A name that's added late mustn't disturb the commands and holds that are running.
+    if step == 200 { run.add_target("late", has_hold: run.rng.below(2) == 0) }
+    if step == 220 {
+      run.add_group("pair", [run.random_name(), run.random_name()])
     }
 
-    board.add_target(name, fallback, hold)
-    models[name] = Model { fallback, hold, last_value: fallback }
-  }
-
-  // A group's name spells out its targets.
-  board.add_group("ab", ["a", "b"])
-  board.add_group("abc", ["ab", "b", "c"])
-
-  var now = minute(0)
-  for _ in 0..300 {
-    address = ["a", "b", "c", "ab", "abc"][rng.below(5)]
-    source = Source { name: ["x", "y"][rng.below(2)], priority: rng.below(5) }
-    until = if rng.below(4) == 0 { none } else { some(now + rng.below(8) * 1m) }
-    command = Command { source, demand: random_demand(edit rng), until }
-    is_write = rng.below(3) > 0
-    if is_write {
-      board.write(address, source, command.demand, until)
-    } else {
-      board.release(address, source)
+    match run.rng.below(24) {
+      0 => run.make_refused_calls()
+      1..=2 => run.release_everywhere()
+      3..=7 => run.release()
+      else => run.write()
     }
 
-    for name, edit model in models {
-      if not address.contains(name) { continue }
-      model.newest_first.retain(other => other.source != source)
-      if is_write { model.newest_first.insert(0, command) }
-    }
-
-    if rng.below(4) == 0 { continue }
-    now += rng.below(3) * 1m
-    report = board.decide(now)
-    for name, edit model in models { model.check(report.decisions[name], now) }
-    check_next_change(board, now)
+    if run.rng.below(4) > 0 { run.decide() }
   }
 }
 
