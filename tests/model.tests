@@ -1,7 +1,7 @@
 // Compares a board with a slow model that shares none of its code. The model keeps commands in the
 // order that they came, and works from the top down by crossing out values that ranges forbid.
 import random
-import ranked { Board, Command, Decision, Demand, Hold, Source, Status }
+import ranked { Board, Command, Decision, Demand, Hold, Source, Standing, Status }
 import ./helpers { minute }
 
 // Any of these can be off, so there may be values on both sides of it, or only on one.
@@ -151,18 +151,45 @@ fn check_status(command: Command<Int>, status: Status, decision: Decision<Int>, 
   }
 }
 
-// A board and its targets' models, which are given the same random calls.
-type Run {
+// A board and its targets' models, which are given the same random calls. Where the board has a
+// value, a model has that value's position in `levels`.
+type Run<V: Ordered + Copy + Owned> {
+  levels: List<V>,  // In rising order, and no more of them than all_values has.
   rng: random.Rng,
   off: Int,  // Every hold's. It's drawn more often than the other values, so that targets switch.
-  board: Board<Int> = Board.new(),
+  board: Board<V>,
   models: Map<Text, Model> = Map(),
   reach: Map<Text, List<Text>> = Map(),  // The targets that each name stands for.
   now: Moment = minute(0),
 }
 
+fn Run.position_of(self, value: V) -> Int {
+  @levels.find(value) else panic("a board makes up no values")
+}
+
+fn Run.in_positions(self, decision: Decision<V>) -> Decision<Int> {
+  Decision { value, winner, held_until, next_change, .. } = decision
+  standings = decision.standings.map(standing => {
+    Command { source, demand, until } = standing.command
+    command = Command { source, demand: convert(demand, level => @position_of(level)), until }
+    Standing { command, status: standing.status }
+  })
+
+  Decision { value: @position_of(value), winner, held_until, next_change, standings }
+}
+
+fn convert<A: Ordered + Copy + Owned, B: Ordered + Copy + Owned>(
+  demand: Demand<A>,
+  f: fn(A) -> B,
+) -> Demand<B> {
+  match demand {
+    :value(value) => :value(f(value))
+    :range(low, high) => :range(f(low), f(high))
+  }
+}
+
 fn Run.random_value(edit self) -> Int {
-  if @rng.below(3) == 0 { @off } else { @rng.below(all_values.size) }
+  if @rng.below(3) == 0 { @off } else { @rng.below(@levels.size) }
 }
 
 fn Run.random_demand(edit self) -> Demand<Int> {
@@ -186,7 +213,10 @@ fn Run.add_target(edit self, name: Str, has_hold: Bool) {
     none
   }
 
-  @board.add_target(name, fallback, hold)
+  @board.add_target(name, @levels[fallback], hold.map(given => {
+    Hold { off: @levels[given.off], priority: given.priority, min_on, min_off }
+  }))
+
   @models[name] = Model { fallback, hold, last_value: fallback }
   @reach[name] = [name]
 }
@@ -200,7 +230,7 @@ fn Run.write(edit self) {
   name = @random_name()
   until = if @rng.below(4) == 0 { none } else { some(@now + @rng.below(8) * 1m) }
   command = Command { source: @random_source(), demand: @random_demand(), until }
-  @board.write(name, command.source, command.demand, until)
+  @board.write(name, command.source, convert(command.demand, at => @levels[at]), until)
   for member in @reach[name] {
     @models[member].release(command.source)
     @models[member].newest_first.insert(0, command)
@@ -222,11 +252,13 @@ fn Run.release_everywhere(edit self) {
 // The models aren't told of these, so any change that one makes shows at the next decision.
 fn Run.make_refused_calls(edit self) {
   (name, source) = (@random_name(), @random_source())
-  expect @board.write(name, source, :range(1, 0)) fails :empty_range
-  expect @board.write("new", source, :value(0)) fails :unknown_name("new")
+  (low, high) = (@levels[0], @levels[1])
+  bad_hold = Hold { off: low, priority: 0, min_on: -1s }
+  expect @board.write(name, source, :range(high, low)) fails :empty_range
+  expect @board.write("new", source, :value(low)) fails :unknown_name("new")
   expect @board.release("new", source) fails :unknown_name("new")
-  expect @board.add_target(name, 0) fails :name_taken(name)
-  expect @board.add_target("new", 0, Hold { off: 0, priority: 0, min_on: -1s }) fails :negative_time
+  expect @board.add_target(name, low) fails :name_taken(name)
+  expect @board.add_target("new", low, bad_hold) fails :negative_time
   expect @board.add_group(name, []) fails :name_taken(name)
   expect @board.add_group("new", [name, "new"]) fails :unknown_name("new")
   expect not @board.has("new")
@@ -236,15 +268,41 @@ fn Run.decide(edit self) {
   @now += if @rng.below(12) == 0 { @rng.below(10) * -1m } else { @rng.below(3) * 1m }
   report = @board.decide(@now)
   expect report.decisions.keys() == @models.keys()
-  for name, edit model in @models { model.check(report.decisions[name], @now) }
+  for name, decision in report.decisions {
+    positions = @in_positions(decision)
+    @models[name].check(positions, @now)
+  }
+
   expect report.next_change == report.decisions.filter_map((_, one) => one.next_change).min()
   check_next_change(@board, @now)
 }
 
 test "a board agrees with the model through a long run of calls" (seed: u32) {
+  check_long_run<Int>(seed, [-2, -1, 0, 1, 2, 3])
+}
+
+type Celsius = Decimal(2)
+
+test "a board of Decimals agrees with the model" (seed: u32) {
+  check_long_run<Celsius>(seed, [-18.00, -0.01, 0.00, 0.01, 20.05, 20.50])
+}
+
+test "a board of floats agrees with the model" (seed: u32) {
+  check_long_run<F64>(seed, [-F64.infinity(), -0.5, 0.0, 1e-300, 21.5, F64.infinity()])
+}
+
+test "a board of Bools agrees with the model" (seed: u32) {
+  check_long_run<Bool>(seed, [false, true])
+}
+
+test "a board of Texts agrees with the model" (seed: u32) {
+  check_long_run<Text>(seed, ["", "cool", "heat", "heater", "idle"])
+}
+
+fn check_long_run<V: Ordered + Copy + Owned>(seed: u32, levels: List<V>) {
   var rng = random.new(seed)
-  off = rng.below(all_values.size)
-  var run = Run { rng, off }
+  off = rng.below(levels.size)
+  var run = Run<V> { levels, rng, off, board: Board.new() }
   for name in ["a", "b", "c"] { run.add_target(name, has_hold: true) }
   run.add_target("free", has_hold: false)
   run.add_group("ab", ["a", "b"])
@@ -269,7 +327,7 @@ test "a board agrees with the model through a long run of calls" (seed: u32) {
 }
 
 // The report stays the same right up to its next change, and is different then.
-fn check_next_change(take board: Board<Int>, now: Moment) {
+fn check_next_change<V: Ordered + Copy + Owned>(take board: Board<V>, now: Moment) {
   report = board.decide(now)
   expect board.decide((report.next_change else (now + 1000h)) - 1us) == report
   if report.next_change is some(next) { expect next > now and board.decide(next) != report }

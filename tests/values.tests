@@ -1,0 +1,50 @@
+// Values at the edges of what callers can pass.
+import ranked { Board, Hold, Refusal, Target }
+import ./helpers { ann, minute, safety, schedule }
+
+type Celsius = Decimal(2)
+
+test "a Decimal is limited, held and printed to its last place" {
+  var board = Board<Celsius>.new()
+  board.add_target("boiler", 0.00, Hold { off: 0.00, priority: 30, min_on: 5m })
+  board.write("boiler", schedule, :value(21.51))
+  board.write("boiler", safety, :range(0.00, 21.50))
+  expect board.write("boiler", safety, :range(0.01, 0.00)) fails :empty_range
+  expect "{board.decide(minute(0)).decisions["boiler"]}" == """
+    21.50
+      safety (31) allows 0.00 to 21.50: obeyed
+      schedule (10) asks for 21.51: limited by safety
+    """
+
+  board.write("boiler", schedule, :value(0.01))
+  expect board.decide(minute(1)).decisions["boiler"].value == 0.01
+  board.release("boiler", schedule)
+  expect board.decide(minute(2)).decisions["boiler"].value == 0.01
+  expect board.decide(minute(5)).decisions["boiler"].value == 0.00
+}
+
+test "a negative zero is off, and can't slip past a hold" {
+  var fan = Target<F64>.new(0.0, Hold { off: 0.0, priority: 30, min_on: 5m })
+  fan.write(ann, :value(0.5))
+  expect fan.decide(minute(0)).value == 0.5
+  fan.write(ann, :value(-0.0))
+  expect fan.decide(minute(1)).value == 0.5
+}
+
+test "a minimum time that's as good as forever doesn't overflow" {
+  forever_on = Hold<Int> { off: 0, priority: 30, min_on: Duration.from_ms(Int.max_value()) }
+  far_ahead = minute(9_000_000_000)
+  var pump = Target<Int>.new(0, forever_on)
+  pump.write(ann, :value(80))
+  expect pump.decide(each(minute(0), far_ahead)).value == 80
+  pump.release(ann)
+  expect pump.decide(far_ahead + 1000h).value == 80
+}
+
+test "each refusal says what was wrong" {
+  expect "{Refusal.not_a_number}" == "a value is NaN"
+  expect "{Refusal.empty_range}" == "a range's low end is above its high end"
+  expect "{Refusal.negative_time}" == "a minimum on or off time is negative"
+  expect "{Refusal.name_taken("hall")}" == "the name hall is already taken"
+  expect "{Refusal.unknown_name("attic")}" == "nothing is named attic"
+}
