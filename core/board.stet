@@ -3,7 +3,7 @@ import ./commands { Command, Demand, Source }
 import ./decision { Decision, earlier }
 import ./hold { Hold }
 import ./refusal { Refusal, check_demand }
-import ./rules { is_no_later, is_valid }
+import ./rules { is_no_later, is_valid, is_valid_target }
 import ./target { Target }
 
 // Targets and groups share one set of names, so a command can be addressed to either.
@@ -14,19 +14,35 @@ pub type Board<V: Ordered + Copy + Owned> {
   claim every _, group in @groups {
     every name in group { @targets.has(name) }
   }
+  claim every name, _ in @groups { not @targets.has(name) }
 
 pub data Report<V: Ordered + Copy + Owned> {
   decisions: Map<Text, Decision<V>>,  // One for each target, in the order that they were added.
   next_change: Moment?,               // The earliest of the decisions' next changes.
 }
 
-pub fn Board.new() -> Board<V> { Board { targets: Map(), groups: Map() } }
+pub fn Board.new() -> Board<V> {
+  claim every name: Text { not result.has(name) }
+
+  Board { targets: Map(), groups: Map() }
+}
 
 // Whether a target or a group has this name.
 pub fn Board.has(self, name: Str) -> Bool { @targets.has(name) or @groups.has(name) }
 
 // Adds a target, which takes the fallback value when nobody commands one.
 pub fn Board.add_target(edit self, name: Str, fallback: V, hold: Hold<V>? = none) fails Refusal {
+  claim succeeds == (not (old self).has(name) and is_valid_target(fallback, hold))
+  claim if fails { identical(self, old self) }
+  claim if succeeds {
+    @targets.get(name) is some(target) and target.is_new(fallback, hold)
+  }
+
+  // It comes last, and joins no group. Every other target stays as it was.
+  claim if succeeds { @targets.keys() == (old @targets).keys() + [name] }
+  claim identical(@groups, old @groups)
+  claim every other, target in old @targets { identical(@targets.get(other), some(target)) }
+
   if @has(name) { fail :name_taken(name) }
   @targets[name] = Target.new(fallback, hold)
 }
@@ -34,9 +50,32 @@ pub fn Board.add_target(edit self, name: Str, fallback: V, hold: Hold<V>? = none
 // Adds a name for several targets at once. Its members are targets or groups that were added
 // before.
 pub fn Board.add_group(edit self, name: Str, members: [Text]) fails Refusal {
+  claim succeeds
+    == (not (old self).has(name) and every member in members { (old self).has(member) })
+  claim if fails { identical(self, old self) }
+
+  // It reaches just what its members do. Every target and every other group stays as it was.
+  claim if succeeds {
+    @has(name) and every target: Text {
+      @reaches(name, target) == any member in members { (old self).reaches(member, target) }
+    }
+  }
+
+  claim identical(@targets, old @targets)
+  claim every other: Text {
+    other == name or identical(@groups.get(other), (old @groups).get(other))
+  }
+
   if @has(name) { fail :name_taken(name) }
   var group = Set<Text>()
-  for member in members { group.add_all(@targets_of(member)) }
+  for at, member in members {
+    invariant every target: Text {
+      group.has(target) == any done in members[..at] { @reaches(done, target) }
+    }
+
+    group.add_all(@targets_of(member))
+  }
+
   @groups[name] = group
 }
 

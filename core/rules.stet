@@ -1,5 +1,6 @@
 // The words that the claims are written in. They call none of the code that they judge.
 import ./commands { Command, Demand, Source }
+import ./hold { Hold }
 
 // Priorities never fall, no source has two commands, and no range is backward.
 pub spec fn is_ranked<V: Ordered + Copy + Owned>(commands: [Command<V>]) -> Bool {
@@ -16,6 +17,16 @@ pub spec fn is_valid<V: Ordered + Copy + Owned>(demand: Demand<V>) -> Bool {
     :value(value) => value == value
     :range(low, high) => low <= high
   }
+}
+
+// Neither the fallback nor off is a NaN, and no minimum time is negative.
+pub spec fn is_valid_target<V: Ordered + Copy + Owned>(fallback: V, hold: Hold<V>?) -> Bool {
+  fallback == fallback
+    and if hold is some(given) {
+      given.off == given.off and given.min_on >= 0s and given.min_off >= 0s
+    } else {
+      true
+    }
 }
 
 // The winner is the source of the best-ranked value, and is none only if nobody commands a value.

@@ -5,7 +5,7 @@ import ./hold { Hold }
 import ./refusal { Refusal, check_demand, check_hold, check_value }
 import ./rules {
   follows_winner, has_expired, is_excluded, is_named, is_no_later, is_range_end, is_ranked,
-  is_valid, is_winner, obeys_ranges, objects_to,
+  is_valid, is_valid_target, is_winner, obeys_ranges, objects_to,
 }
 
 pub type Target<V: Ordered + Copy + Owned> {
@@ -24,6 +24,9 @@ pub type Target<V: Ordered + Copy + Owned> {
 // The fallback is the value when nobody commands one. The target starts there, with no hold
 // running.
 pub fn Target.new(fallback: V, hold: Hold<V>? = none) -> Target<V> fails Refusal {
+  claim succeeds == is_valid_target(fallback, hold)
+  claim if succeeds { result.is_new(fallback, hold) }
+
   check_value(fallback)
   if hold is some(given) { check_hold(given) }
   Target { fallback, hold, applied: Choice { value: fallback } }
@@ -158,6 +161,17 @@ fn Target.accept(edit self, wanted: Choice<V>, now: Moment) {
   }
 
   @applied = wanted
+}
+
+// It's at its fallback, with no commands and no hold running.
+pub spec fn Target.is_new(self, fallback: V, hold: Hold<V>?) -> Bool {
+  identical(self, Target {
+    fallback,
+    hold,
+    commands: [],
+    applied: Choice { value: fallback },
+    hold_ends: none,
+  })
 }
 
 // Lets proved.stet say which value the target takes its device to have.
