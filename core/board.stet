@@ -94,14 +94,21 @@ pub fn Board.targets_of(self, name: Str) -> Set<Text> fails Refusal {
 // It expires at `until`, if that's given.
 pub fn Board.write(edit self, name: Str, source: Source, demand: Demand<V>, until: Moment? = none)
     fails Refusal {
+  spec written = Command { source, demand, until }
+
   claim succeeds == (is_valid(demand) and @has(name))
   claim if fails { identical(self, old self) }
+  claim @has_same_names(old self)
+
+  // A member changes as it would alone, so it keeps its other sources' commands and its running
+  // hold.
   claim if succeeds {
     every member, target in @targets {
+      before = (old @targets)[member]
       if @reaches(name, member) {
-        target.commands.has(Command { source, demand, until })
+        target.commands.has(written) and identical(target, before.after_write(written))
       } else {
-        identical(target, (old @targets)[member])
+        identical(target, before)
       }
     }
   }
@@ -110,11 +117,13 @@ pub fn Board.write(edit self, name: Str, source: Source, demand: Demand<V>, unti
   members = @targets_of(name)
   for member in members {
     invariant every other, target in @targets {
-      if @reaches(name, other) and not _rest.has(other) {
-        target.commands.has(Command { source, demand, until })
-      } else {
-        (old @targets).has(other) and identical(target, (old @targets)[other])
-      }
+      is_done = @reaches(name, other) and not _rest.has(other)
+      (old @targets).get(other) is some(before)
+        and if is_done {
+          target.commands.has(written) and identical(target, before.after_write(written))
+        } else {
+          identical(target, before)
+        }
     }
 
     @targets[member].write(source, demand, until)
@@ -124,22 +133,24 @@ pub fn Board.write(edit self, name: Str, source: Source, demand: Demand<V>, unti
 // Withdraws a source's command, if it has one, from a target or from each in a group.
 pub fn Board.release(edit self, name: Str, source: Source) fails Refusal {
   claim succeeds == @has(name)
+  claim if fails { identical(self, old self) }
+  claim @has_same_names(old self)
   claim every member, target in @targets {
+    before = (old @targets)[member]
     if @reaches(name, member) {
       target.commands.all(command => command.source != source)
+        and identical(target, before.after_release(source))
     } else {
-      identical(target, (old @targets)[member])
+      identical(target, before)
     }
   }
 
   members = @targets_of(name)
   for member in members {
     invariant every other, target in @targets {
-      if @reaches(name, other) and not _rest.has(other) {
-        target.commands.all(command => command.source != source)
-      } else {
-        (old @targets).has(other) and identical(target, (old @targets)[other])
-      }
+      is_done = @reaches(name, other) and not _rest.has(other)
+      (old @targets).get(other) is some(before)
+        and identical(target, if is_done { before.after_release(source) } else { before })
     }
 
     @targets[member].release(source)
@@ -148,6 +159,12 @@ pub fn Board.release(edit self, name: Str, source: Source) fails Refusal {
 
 // Withdraws all of a source's commands, as when it shuts down.
 pub fn Board.release_everywhere(edit self, source: Source) {
+  claim @has_same_names(old self)
+  claim every name, target in @targets {
+    target.commands.all(command => command.source != source)
+      and identical(target, (old @targets)[name].after_release(source))
+  }
+
   for _, edit target in @targets { target.release(source) }
 }
 
@@ -167,6 +184,11 @@ pub fn Board.decide(edit self, now: Moment) -> Report<V> {
   }
 
   report
+}
+
+// Both have the same targets' names, in the same order, and the same groups.
+spec fn Board.has_same_names(self, other: Board<V>) -> Bool {
+  @targets.keys() == other.targets.keys() and identical(@groups, other.groups)
 }
 
 // Whether a command to this name is meant for this target.

@@ -163,6 +163,20 @@ fn Target.accept(edit self, wanted: Choice<V>, now: Moment) {
   @applied = wanted
 }
 
+// What each call makes of a copy of the target. Board's claims use these to say that it treats its
+// targets just as if they stood alone, so every claim above holds of them too.
+internal fn Target.after_write(self, command: Command<V>) -> Target<V> {
+  var target = copy self
+  target.write(command.source, command.demand, command.until) catch _ {}
+  target
+}
+
+internal fn Target.after_release(self, source: Source) -> Target<V> {
+  var target = copy self
+  target.release(source)
+  target
+}
+
 // It's at its fallback, with no commands and no hold running.
 pub spec fn Target.is_new(self, fallback: V, hold: Hold<V>?) -> Bool {
   identical(self, Target {
