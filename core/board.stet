@@ -171,13 +171,40 @@ pub fn Board.release_everywhere(edit self, source: Source) {
 // Returns every target's effective value at this moment, which the caller is expected to apply.
 // Call it after writing or releasing, and again at the report's `next_change`.
 pub fn Board.decide(edit self, now: Moment) -> Report<V> {
-  claim every name, _ in @targets { result.decisions.has(name) }
+  // Each target is decided as it would be alone, and that decision is reported under its name.
+  claim @has_same_names(old self) and result.decisions.keys() == @targets.keys()
+  claim every name, target in @targets {
+    identical((target, result.decisions[name]), (old @targets)[name].after_decide(now))
+  }
+
+  // The report's next change is the earliest of its decisions', so it's in the future.
   claim every _, decision in result.decisions {
     is_no_later(result.next_change, decision.next_change)
   }
 
+  claim if result.next_change is some(next) {
+    now < next and any _, decision in result.decisions { decision.next_change == next }
+  }
+
   var report = Report<V> { decisions: Map(), next_change: none }
   for name, edit target in @targets {
+    invariant @has_same_names(old self)
+    invariant report.decisions.size + _rest.size() == @targets.size
+    invariant report.decisions.keys() == @targets.keys()[..report.decisions.size]
+    invariant every other, _ in @targets { report.decisions.has(other) == not _rest.has(other) }
+    invariant every other, current in @targets {
+      (old @targets).get(other) is some(before)
+        and if report.decisions.get(other) is some(made) {
+          identical((current, made), before.after_decide(now))
+        } else {
+          identical(current, before)
+        }
+    }
+
+    invariant if report.next_change is some(next) {
+      now < next and any _, made in report.decisions { made.next_change == next }
+    }
+
     decision = target.decide(now)
     report.next_change = earlier(report.next_change, decision.next_change)
     report.decisions[name] = decision

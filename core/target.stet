@@ -177,6 +177,12 @@ internal fn Target.after_release(self, source: Source) -> Target<V> {
   target
 }
 
+internal fn Target.after_decide(self, now: Moment) -> (Target<V>, Decision<V>) {
+  var target = copy self
+  decision = target.decide(now)
+  (target, decision)
+}
+
 // It's at its fallback, with no commands and no hold running.
 pub spec fn Target.is_new(self, fallback: V, hold: Hold<V>?) -> Bool {
   identical(self, Target {
