@@ -171,6 +171,8 @@ pub fn Board.release_everywhere(edit self, source: Source) {
 // Returns every target's effective value at this moment, which the caller is expected to apply.
 // Call it after writing or releasing, and again at the report's `next_change`.
 pub fn Board.decide(edit self, now: Moment) -> Report<V> {
+  claim never panics
+
   // Each target is decided as it would be alone, and that decision is reported under its name.
   claim @has_same_names(old self) and result.decisions.keys() == @targets.keys()
   claim every name, target in @targets {

@@ -1,5 +1,5 @@
 // What sources ask for, and which of them gets its way.
-import ./rules { follows_winner, is_named, is_ranked, is_winner, obeys_ranges }
+import ./rules { follows_winner, has_reasons, is_named, is_ranked, is_winner, obeys_ranges }
 
 // Someone who gives commands. A larger priority outranks a smaller one. The same name at two
 // priorities is two sources.
@@ -61,6 +61,7 @@ pub fn choose<V: Ordered + Copy + Owned>(commands: [Command<V>], fallback: V) ->
   claim follows_winner(commands, fallback, result.winner, result.value)
   claim obeys_ranges(commands, result.winner?.priority, result.value)
   claim result.value == fallback or is_named(commands, result.value)
+  claim has_reasons(commands, result.winner, result.value)
 
   var choice = Choice { value: fallback }
   for command in commands {

@@ -1,5 +1,8 @@
 // The answer for one target, and the reasons for it.
 import ./commands { Choice, Command, Demand, Source }
+import ./rules {
+  blocks, explains, has_end, has_reason, has_reasons, is_ranked, is_status, is_to_blame, is_valid,
+}
 
 pub data Decision<V: Ordered + Copy + Owned> {
   value: V,         // The effective value, to send to the device.
@@ -26,8 +29,25 @@ pub fn explain<V: Ordered + Copy + Owned>(
   wanted: Choice<V>,
   value: V,
 ) -> List<Standing<V>> {
+  proved require is_ranked(commands) and has_reasons(commands, wanted.winner, wanted.value)
+  claim explains(result, commands, wanted.winner, wanted.value, value)
+
   var standings = List<Standing<V>>()
   for at, command in reverse commands {
+    invariant standings.size == commands.size - at
+    invariant every i, standing in standings {
+      done = commands.size - 1 - i
+      standing.command == commands[done]
+        and is_status(
+          standing.status,
+          commands[done],
+          commands[done + 1..],
+          wanted.winner,
+          wanted.value,
+          value,
+        )
+    }
+
     status = status_of(command, commands[at + 1..], wanted, value)
     standings.push(Standing { command, status })
   }
@@ -41,6 +61,10 @@ fn status_of<V: Ordered + Copy + Owned>(
   wanted: Choice<V>,
   value: V,
 ) -> Status {
+  proved require is_valid(command.demand) and every other in better { is_valid(other.demand) }
+  proved require has_reason(command, better, wanted.winner, wanted.value)
+  claim is_status(result, command, better, wanted.winner, wanted.value, value)
+
   Command { source, demand, .. } = command
   if demand.is_met_by(value) and (demand is :range(_, _) or wanted.winner == source) {
     :obeyed
@@ -59,8 +83,27 @@ fn limiter_of<V: Ordered + Copy + Owned>(
   better: [Command<V>],
   wanted: Choice<V>,
 ) -> Source {
+  proved require is_valid(demand) and every other in better { is_valid(other.demand) }
+  proved require any other in better { blocks(other, demand, wanted.winner) }
+  claim never panics
+  claim is_to_blame(result, demand, better, wanted.winner, wanted.value)
+
   var limiter: Source? = none
-  for other in reverse better {
+  for at, other in reverse better {
+    invariant every j in at..better.size {
+      if blocks(better[j], demand, wanted.winner) {
+        limiter is not none and not has_end(better[j], wanted.value)
+      }
+    }
+
+    invariant if limiter is some(source) {
+      any i in at..better.size {
+        better[i].source == source
+          and blocks(better[i], demand, wanted.winner)
+          and every j in i + 1..better.size { not blocks(better[j], demand, wanted.winner) }
+      }
+    }
+
     if other.source.is_above(wanted.winner) and other.demand.rules_out(demand) {
       if other.demand.ends_at(wanted.value) { return other.source }
       if limiter is none { limiter = other.source }

@@ -1,5 +1,6 @@
 // The words that the claims are written in. They call none of the code that they judge.
 import ./commands { Command, Demand, Source }
+import ./decision { Standing, Status }
 import ./hold { Hold }
 
 // Priorities never fall, no source has two commands, and no range is backward.
@@ -101,9 +102,112 @@ pub spec fn is_named<V: Ordered + Copy + Owned>(commands: [Command<V>], value: V
 }
 
 pub spec fn is_range_end<V: Ordered + Copy + Owned>(commands: [Command<V>], value: V) -> Bool {
-  any command in commands {
-    command.demand is :range(low, high) and (value == low or value == high)
+  any command in commands { has_end(command, value) }
+}
+
+pub spec fn has_end<V: Ordered + Copy + Owned>(command: Command<V>, value: V) -> Bool {
+  command.demand is :range(low, high) and (value == low or value == high)
+}
+
+// The winner and the ranges above it are the commands that have a say in the value.
+pub spec fn has_say(source: Source, winner: Source?) -> Bool {
+  winner == source or outranks(source, winner?.priority)
+}
+
+// No value is above the winner, and a command that has a say gets its way unless a better one
+// blocks it. So there's always a true status to give.
+pub spec fn has_reasons<V: Ordered + Copy + Owned>(
+  commands: [Command<V>],
+  winner: Source?,
+  wanted: V,
+) -> Bool {
+  every at, command in commands { has_reason(command, commands[at + 1..], winner, wanted) }
+}
+
+pub spec fn has_reason<V: Ordered + Copy + Owned>(
+  command: Command<V>,
+  better: [Command<V>],
+  winner: Source?,
+  wanted: V,
+) -> Bool {
+  not has_say(command.source, winner)
+    or ((winner == command.source or command.demand is :range(_, _))
+      and (not objects_to(command, wanted)
+        or any other in better { blocks(other, command.demand, winner) }))
+}
+
+// Each command is listed once, from the best down, with the status that's true of it. `wanted` is
+// the value that the target would have with no hold.
+pub spec fn explains<V: Ordered + Copy + Owned>(
+  standings: [Standing<V>],
+  commands: [Command<V>],
+  winner: Source?,
+  wanted: V,
+  value: V,
+) -> Bool {
+  standings.size == commands.size and every i, standing in standings {
+    at = commands.size - 1 - i
+    standing.command == commands[at]
+      and is_status(standing.status, commands[at], commands[at + 1..], winner, wanted, value)
   }
+}
+
+// `better` is the commands that rank above this one, in rising order.
+pub spec fn is_status<V: Ordered + Copy + Owned>(
+  status: Status,
+  command: Command<V>,
+  better: [Command<V>],
+  winner: Source?,
+  wanted: V,
+  value: V,
+) -> Bool {
+  counts = has_say(command.source, winner)
+  is_obeyed = not objects_to(command, value) and (counts or command.demand is :range(_, _))
+  match status {
+    :obeyed => is_obeyed
+    :overridden(by) => not is_obeyed and not counts and winner == by
+    :waiting => not is_obeyed and counts and not objects_to(command, wanted)
+    :limited(by) => not is_obeyed
+      and counts
+      and objects_to(command, wanted)
+      and is_to_blame(by, command.demand, better, winner, wanted)
+  }
+}
+
+// Of the ranges that block a demand, this source has the best that ends at the wanted value, or the
+// best of all if none does.
+pub spec fn is_to_blame<V: Ordered + Copy + Owned>(
+  source: Source,
+  demand: Demand<V>,
+  better: [Command<V>],
+  winner: Source?,
+  wanted: V,
+) -> Bool {
+  any i, blamed in better {
+    blamed.source == source and blocks(blamed, demand, winner) and every j, other in better {
+      if blocks(other, demand, winner) {
+        if has_end(other, wanted) == has_end(blamed, wanted) {
+          j <= i
+        } else {
+          has_end(blamed, wanted)
+        }
+      }
+    }
+  }
+}
+
+// The command is a range above the winner, and allows nothing that the demand asks for.
+pub spec fn blocks<V: Ordered + Copy + Owned>(
+  command: Command<V>,
+  demand: Demand<V>,
+  winner: Source?,
+) -> Bool {
+  outranks(command.source, winner?.priority)
+    and command.demand is :range(low, high)
+    and match demand {
+      :value(asked) => not (low <= asked <= high)
+      :range(asked_low, asked_high) => max(low, asked_low) > min(high, asked_high)
+    }
 }
 
 // None means never.

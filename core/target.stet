@@ -4,8 +4,8 @@ import ./decision { Decision, earlier, explain }
 import ./hold { Hold }
 import ./refusal { Refusal, check_demand, check_hold, check_value }
 import ./rules {
-  follows_winner, has_expired, is_excluded, is_named, is_no_later, is_range_end, is_ranked,
-  is_valid, is_valid_target, is_winner, obeys_ranges, objects_to,
+  explains, follows_winner, has_expired, has_reasons, is_excluded, is_named, is_no_later,
+  is_range_end, is_ranked, is_valid, is_valid_target, is_winner, obeys_ranges, objects_to,
 }
 
 pub type Target<V: Ordered + Copy + Owned> {
@@ -65,6 +65,8 @@ pub fn Target.release(edit self, source: Source) {
 // Returns the effective value at this moment, which the caller is expected to apply. A target only
 // switches here, so its minimum times count from when the caller could first have acted.
 pub fn Target.decide(edit self, now: Moment) -> Decision<V> {
+  claim never panics
+  claim terminates
   claim @commands == (old @commands).filter(command => not has_expired(command, now))
   claim is_winner(@commands, result.winner)
   claim if result.held_until is none {
@@ -113,6 +115,29 @@ pub fn Target.decide(edit self, now: Moment) -> Decision<V> {
     }
   }
 
+  // Every command that stands is told truly how it fares.
+  claim explains(
+    result.standings,
+    @commands,
+    result.winner,
+    choose(@commands, @fallback).value,
+    result.value,
+  )
+
+  // Nobody is told that they got a value that they didn't, or to wait when nothing is held. Nobody
+  // is blamed who has no command standing, or is below the one that they're said to be in the way
+  // of.
+  claim every standing in result.standings {
+    source = standing.command.source
+    match standing.status {
+      :obeyed => not objects_to(standing.command, result.value)
+      :waiting => result.held_until is not none
+      :overridden(by) | :limited(by) => by != source
+        and by.priority >= source.priority
+        and any command in @commands { command.source == by }
+    }
+  }
+
   // The next change is in the future, and is no later than any expiry or the end of a wait.
   claim if result.next_change is some(next) { now < next }
   claim is_no_later(result.next_change, result.held_until)
@@ -141,6 +166,8 @@ pub fn Target.decide(edit self, now: Moment) -> Decision<V> {
 }
 
 fn Target.decision_for(self, wanted: Choice<V>) -> Decision<V> {
+  proved require has_reasons(@commands, wanted.winner, wanted.value)
+
   held = @held_value(wanted)
   held_until = if held is none { none } else { @hold_ends }
   next_change = earlier(held_until, first_expiry(@commands))
