@@ -1,4 +1,5 @@
 // Laws about several calls. This file is only here for its proofs, and users can't import it.
+import ./core/board { Board }
 import ./core/commands { Demand, Source, choose }
 import ./core/hold { Hold }
 import ./core/rules { has_expired, is_excluded, is_named, is_range_end }
@@ -115,4 +116,91 @@ pub fn nothing_changes_early(edit target: Target<Int>, now: Moment, later: Momen
   prove second.next_change == first.next_change
   prove second.standings == first.standings
   second == first
+}
+
+// Anything that a caller can do to a board.
+pub type BoardCall =
+  | add_target(Text, Int, Hold<Int>?)
+  | add_group(Text, List<Text>)
+  | write(Text, Source, Demand<Int>, Moment?)
+  | release(Text, Source)
+  | release_everywhere(Source)
+  | decide(Moment)
+
+// Whatever else is on a board or is done to it, a target there gives the same decisions as a lone
+// one that gets just the calls that reach it. So the laws above hold on a board too.
+pub fn a_target_on_a_board_acts_as_if_alone(
+  edit board: Board<Int>,
+  name: Str,
+  fallback: Int,
+  hold: Hold<Int>?,
+  calls: [BoardCall],
+) -> Bool {
+  require not board.has(name)
+  claim result
+
+  var alone = Target.new(fallback, hold) catch _ { return true }
+  board.add_target(name, fallback, hold) catch _ { return false }
+  for call in calls {
+    invariant identical(board.target(name), some(alone))
+
+    match call {
+      :add_target(other, its_fallback, its_hold) => {
+        board.add_target(other, its_fallback, its_hold) catch _ {}
+      }
+      :add_group(other, members) => board.add_group(other, members) catch _ {}
+      :write(address, source, demand, until) => {
+        if is_sent_to(board, address, name) {
+          alone.write(source, demand, until) catch _ {}
+        }
+
+        board.write(address, source, demand, until) catch _ {}
+      }
+      :release(address, source) => {
+        if is_sent_to(board, address, name) { alone.release(source) }
+        board.release(address, source) catch _ {}
+      }
+      :release_everywhere(source) => {
+        alone.release(source)
+        board.release_everywhere(source)
+      }
+      :decide(now) => if board.decide(now).decisions.get(name) != alone.decide(now) { return false }
+    }
+  }
+
+  true
+}
+
+fn is_sent_to(board: Board<Int>, address: Str, name: Str) -> Bool {
+  board.targets_of(address).has(name) catch _ { false }
+}
+
+// A caller who sleeps until a report's next change misses nothing, on any target.
+pub fn no_target_changes_early(
+  edit board: Board<Int>,
+  name: Str,
+  now: Moment,
+  later: Moment,
+) -> Bool {
+  require now <= later
+  claim result
+
+  first = board.decide(now)
+  if first.next_change is some(next) and next <= later { return true }
+  spec before = board.target(name)
+  second = board.decide(later)
+  was = first.decisions.get(name) else return not second.decisions.has(name)
+  decision = second.decisions.get(name) else return false
+  proof if before is some(earlier) and board.target(name) is some(target) {
+    prove every command in earlier.commands { not has_expired(command, later) }
+    prove identical(target.commands, earlier.commands)
+    prove choose(target.commands, target.fallback) == choose(earlier.commands, earlier.fallback)
+  }
+
+  prove decision.winner == was.winner
+  prove decision.held_until == was.held_until
+  prove decision.value == was.value
+  prove decision.next_change == was.next_change
+  prove decision.standings == was.standings
+  decision == was
 }

@@ -28,7 +28,11 @@ pub fn Board.new() -> Board<V> {
 }
 
 // Whether a target or a group has this name.
-pub fn Board.has(self, name: Str) -> Bool { @targets.has(name) or @groups.has(name) }
+pub fn Board.has(self, name: Str) -> Bool {
+  claim result == (@target(name) is not none or @groups.get(name) is not none)
+
+  @targets.has(name) or @groups.has(name)
+}
 
 // Adds a target, which takes the fallback value when nobody commands one.
 pub fn Board.add_target(edit self, name: Str, fallback: V, hold: Hold<V>? = none) fails Refusal {
@@ -214,6 +218,9 @@ pub fn Board.decide(edit self, now: Moment) -> Report<V> {
 
   report
 }
+
+// Lets proved.stet speak of one of the targets.
+pub spec fn Board.target(self, name: Str) -> Target<V>? { @targets.get(name) }
 
 // Both have the same targets' names, in the same order, and the same groups.
 spec fn Board.has_same_names(self, other: Board<V>) -> Bool {
