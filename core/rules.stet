@@ -35,19 +35,35 @@ pub spec fn is_winner<V: Ordered + Copy + Owned>(commands: [Command<V>], winner:
   winner == commands.last_where(command => command.demand is :value(_))?.source
 }
 
-// The value is the winner's, or else the fallback, unless a range from above excludes that.
+// The value is the winner's, or else the fallback, and is no further from that than a range from
+// above makes it go.
 pub spec fn follows_winner<V: Ordered + Copy + Owned>(
   commands: [Command<V>],
   fallback: V,
   winner: Source?,
   value: V,
 ) -> Bool {
-  (winner is not none or value == fallback or is_excluded(commands, winner, fallback))
+  (winner is not none or is_pushed(commands, winner, fallback, value))
     and every command in commands {
       if winner == command.source and command.demand is :value(asked) {
-        value == asked or is_excluded(commands, winner, asked)
+        is_pushed(commands, winner, asked, value)
       }
     }
+}
+
+// The two are equal, or a range above the winner allows nothing that's nearer to `from` than `to`
+// is.
+spec fn is_pushed<V: Ordered + Copy + Owned>(
+  commands: [Command<V>],
+  winner: Source?,
+  from: V,
+  to: V,
+) -> Bool {
+  from == to or any command in commands {
+    outranks(command.source, winner?.priority)
+      and command.demand is :range(low, high)
+      and (high <= to < from or from < to <= low)
+  }
 }
 
 pub spec fn is_excluded<V: Ordered + Copy + Owned>(
