@@ -29,7 +29,7 @@ pub fn expiry_is_final(edit target: Target<Int>, expired: Source, now: Moment, c
 }
 
 // Looking only at the values that are returned, no two switches are closer than the minimum time,
-// whatever sources at or below the hold's priority do.
+// unless a command above the hold's priority stands at the second.
 pub fn minimum_times_are_kept(fallback: Int, hold: Hold<Int>, calls: [Call]) -> Bool {
   claim result
 
@@ -37,17 +37,16 @@ pub fn minimum_times_are_kept(fallback: Int, hold: Hold<Int>, calls: [Call]) -> 
   var was_off = fallback == hold.off, may_switch_at: Moment? = none
   for call in calls {
     invariant target.hold == hold and target.is_keeping(was_off, may_switch_at)
-    invariant every command in target.commands { command.source.priority <= hold.priority }
 
     match call {
-      :write(source, demand, until) => if source.priority <= hold.priority {
-        target.write(source, demand, until) catch _ {}
-      }
+      :write(source, demand, until) => target.write(source, demand, until) catch _ {}
       :release(source) => target.release(source)
       :decide(now) => {
         is_off = target.decide(now).value == hold.off
         if is_off != was_off {
-          if may_switch_at is some(end) and now < end { return false }
+          is_early = may_switch_at is some(end) and now < end
+          may_yield = target.commands.any(command => command.source.priority > hold.priority)
+          if is_early and not may_yield { return false }
           was_off = is_off
           may_switch_at = now + if is_off { hold.min_off } else { hold.min_on }
         }

@@ -1,6 +1,6 @@
 // Minimum on and off times.
 import ./commands { Choice, Command, Source, limit }
-import ./rules { is_excluded, is_range_end, is_ranked, obeys_ranges, objects_to }
+import ./rules { breaks_hold, is_excluded, is_range_end, is_ranked, obeys_ranges }
 
 // How long a target has to stay on or off once it has switched. Every value but `off` counts as on,
 // and a change from one such value to another is never held.
@@ -47,7 +47,7 @@ fn Hold.limit_held(self, commands: [Command<V>], applied: Choice<V>, wanted: Cho
   // Only a range above the hold takes it to off, and none takes it further if off is allowed.
   spec is_off_allowed = obeys_ranges(commands, @priority, @off)
   claim @is_same_side(applied.value, result) or any command in commands {
-    command.source.priority > @priority and objects_to(command, applied.value)
+    command.demand is :range(_, _) and breaks_hold(command, self, none, applied.value)
   }
 
   claim if is_off_allowed { result == @off or @is_same_side(applied.value, result) }

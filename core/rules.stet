@@ -111,6 +111,30 @@ pub spec fn objects_to<V: Ordered + Copy + Owned>(command: Command<V>, value: V)
   }
 }
 
+// The command is above the hold, has a say, and allows no value on the side of off that `level` is
+// on. If the level is off, that means that it doesn't allow off.
+pub spec fn breaks_hold<V: Ordered + Copy + Owned>(
+  command: Command<V>,
+  hold: Hold<V>,
+  winner: Source?,
+  level: V,
+) -> Bool {
+  (low, high) = match command.demand {
+    :value(asked) => (asked, asked)
+    :range(least, most) => (least, most)
+  }
+
+  has_room = if level > hold.off {
+    high > hold.off
+  } else if level < hold.off {
+    low < hold.off
+  } else {
+    low <= hold.off <= high
+  }
+
+  command.source.priority > hold.priority and has_say(command.source, winner) and not has_room
+}
+
 // One of the commands asks for this value, or is a range that ends at it.
 pub spec fn is_named<V: Ordered + Copy + Owned>(commands: [Command<V>], value: V) -> Bool {
   is_range_end(commands, value)

@@ -4,8 +4,9 @@ import ./decision { Decision, earlier, explain }
 import ./hold { Hold }
 import ./refusal { Refusal, check_demand, check_hold, check_value }
 import ./rules {
-  explains, follows_winner, has_expired, has_reasons, is_excluded, is_named, is_no_later,
-  is_range_end, is_ranked, is_valid, is_valid_target, is_winner, obeys_ranges, objects_to,
+  breaks_hold, explains, follows_winner, has_expired, has_reasons, is_excluded, is_named,
+  is_no_later, is_range_end, is_ranked, is_valid, is_valid_target, is_winner, obeys_ranges,
+  objects_to,
 }
 
 pub type Target<V: Ordered + Copy + Owned> {
@@ -88,18 +89,22 @@ pub fn Target.decide(edit self, now: Moment) -> Decision<V> {
     @is_keeping(is_off, if ends is some(end) and now < end { ends } else { none })
   }
 
-  // A minimum time is cut short only if a command above the hold objects to what it would keep.
+  // A minimum time is cut short only by a command above the hold that leaves no room to carry on.
+  // One that just wants another level doesn't let a lower source switch.
   claim if @hold is some(hold) and old @hold_ends is some(end) and now < end {
     (result.value == hold.off) == (old @applied.value == hold.off) or any command in @commands {
-      command.source.priority > hold.priority and objects_to(command, old @applied.value)
+      breaks_hold(command, hold, result.winner, old @applied.value)
     }
   }
 
-  // A hold doesn't outlast its time, or stand in the way of any command above it.
+  // A hold only delays a switch. It doesn't outlast its time, or stand in the way of any command
+  // above it.
   claim if result.held_until is some(end) {
     old @hold_ends == end
       and now < end
       and @hold is some(hold)
+      and (result.value == hold.off) == (old @applied.value == hold.off)
+      and (result.value == hold.off) != (choose(@commands, @fallback).value == hold.off)
       and not (result.winner is some(winner) and winner.priority > hold.priority)
       and obeys_ranges(@commands, hold.priority, result.value)
   }

@@ -47,6 +47,14 @@ test "a range from above that allows the held value doesn't let a lower source s
   expect pump.decide(minute(1)).value == 80
 }
 
+test "a range from above that only wants a lower level doesn't let a lower source switch" {
+  var pump = running_pump()
+  pump.write(safety, :range(0, 50))
+  pump.write(ann, :value(0))
+  held = pump.decide(minute(1))
+  expect held.value == 50 and held.held_until == minute(5)
+}
+
 test "a range that can't break a hold limits the held value, but doesn't switch it" {
   var pump = running_pump()
   pump.write(automation, :range(0, 0))
