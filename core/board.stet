@@ -198,10 +198,12 @@ pub fn Board.decide(edit self, now: Moment) -> Report<V> {
     invariant report.decisions.size + _rest.size() == @targets.size
     invariant report.decisions.keys() == @targets.keys()[..report.decisions.size]
     invariant every other, _ in @targets { report.decisions.has(other) == not _rest.has(other) }
+
+    // Without `returns`, an importer whose values hold floats couldn't prove Board's own claims.
     invariant every other, current in @targets {
       (old @targets).get(other) is some(before)
         and if report.decisions.get(other) is some(made) {
-          identical((current, made), before.after_decide(now))
+          if before.after_decide(now) returns after { identical((current, made), after) }
         } else {
           identical(current, before)
         }

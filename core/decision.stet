@@ -1,8 +1,6 @@
 // The answer for one target, and the reasons for it.
 import ./commands { Choice, Command, Demand, Source }
-import ./rules {
-  blocks, explains, has_end, has_reason, has_reasons, is_ranked, is_status, is_to_blame, is_valid,
-}
+import ./rules { blocks, explains, has_end, has_reasons, is_ranked, is_to_blame, is_valid }
 
 pub data Decision<V: Ordered + Copy + Owned> {
   value: V,         // The effective value, to send to the device.
@@ -29,23 +27,17 @@ pub fn explain<V: Ordered + Copy + Owned>(
   wanted: Choice<V>,
   value: V,
 ) -> List<Standing<V>> {
-  proved require is_ranked(commands) and has_reasons(commands, wanted.winner, wanted.value)
-  claim explains(result, commands, wanted.winner, wanted.value, value)
+  // The conditions in this file aren't `proved require`s, since an importer would have to prove
+  // those again for its own type of value.
+  spec is_sound = is_ranked(commands) and has_reasons(commands, wanted.winner, wanted.value)
+  claim if is_sound {
+    explains(result, commands, wanted.winner, wanted.value, value)
+  }
 
   var standings = List<Standing<V>>()
   for at, command in reverse commands {
-    invariant standings.size == commands.size - at
-    invariant every i, standing in standings {
-      done = commands.size - 1 - i
-      standing.command == commands[done]
-        and is_status(
-          standing.status,
-          commands[done],
-          commands[done + 1..],
-          wanted.winner,
-          wanted.value,
-          value,
-        )
+    invariant if is_sound {
+      explains(standings, commands[at..], wanted.winner, wanted.value, value)
     }
 
     status = status_of(command, commands[at + 1..], wanted, value)
@@ -61,10 +53,6 @@ fn status_of<V: Ordered + Copy + Owned>(
   wanted: Choice<V>,
   value: V,
 ) -> Status {
-  proved require is_valid(command.demand) and every other in better { is_valid(other.demand) }
-  proved require has_reason(command, better, wanted.winner, wanted.value)
-  claim is_status(result, command, better, wanted.winner, wanted.value, value)
-
   Command { source, demand, .. } = command
   if demand.is_met_by(value) and (demand is :range(_, _) or wanted.winner == source) {
     :obeyed
@@ -83,20 +71,20 @@ fn limiter_of<V: Ordered + Copy + Owned>(
   better: [Command<V>],
   wanted: Choice<V>,
 ) -> Source {
-  proved require is_valid(demand) and every other in better { is_valid(other.demand) }
-  proved require any other in better { blocks(other, demand, wanted.winner) }
-  claim never panics
-  claim is_to_blame(result, demand, better, wanted.winner, wanted.value)
+  spec are_valid = is_valid(demand) and every other in better { is_valid(other.demand) }
+  claim if are_valid {
+    is_to_blame(result, demand, better, wanted.winner, wanted.value)
+  }
 
   var limiter: Source? = none
   for at, other in reverse better {
     invariant every j in at..better.size {
-      if blocks(better[j], demand, wanted.winner) {
+      if are_valid and blocks(better[j], demand, wanted.winner) {
         limiter is not none and not has_end(better[j], wanted.value)
       }
     }
 
-    invariant if limiter is some(source) {
+    invariant if are_valid and limiter is some(source) {
       any i in at..better.size {
         better[i].source == source
           and blocks(better[i], demand, wanted.winner)

@@ -4,9 +4,8 @@ import ./decision { Decision, earlier, explain }
 import ./hold { Hold }
 import ./refusal { Refusal, check_demand, check_hold, check_value }
 import ./rules {
-  breaks_hold, explains, follows_winner, has_expired, has_reasons, is_excluded, is_named,
-  is_no_later, is_range_end, is_ranked, is_valid, is_valid_target, is_winner, obeys_ranges,
-  objects_to,
+  breaks_hold, explains, follows_winner, has_expired, is_excluded, is_named, is_no_later,
+  is_range_end, is_ranked, is_valid, is_valid_target, is_winner, obeys_ranges, objects_to,
 }
 
 pub type Target<V: Ordered + Copy + Owned> {
@@ -171,8 +170,6 @@ pub fn Target.decide(edit self, now: Moment) -> Decision<V> {
 }
 
 fn Target.decision_for(self, wanted: Choice<V>) -> Decision<V> {
-  proved require has_reasons(@commands, wanted.winner, wanted.value)
-
   held = @held_value(wanted)
   held_until = if held is none { none } else { @hold_ends }
   next_change = earlier(held_until, first_expiry(@commands))
