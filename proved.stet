@@ -6,10 +6,18 @@ import ./core/rules { has_expired, is_excluded, is_named, is_range_end }
 import ./core/target { Target }
 
 // Anything that a caller can do to a target. The moments needn't be in order.
-pub type Call = write(Source, Demand<Int>, Moment?) | release(Source) | decide(Moment)
+pub type Call<V: Ordered + Copy + Owned> =
+  | write(Source, Demand<V>, Moment?)
+  | release(Source)
+  | decide(Moment)
 
 // Once a source's command has been seen to expire, that source has no say until it writes again.
-pub fn expiry_is_final(edit target: Target<Int>, expired: Source, now: Moment, calls: [Call]) {
+pub fn expiry_is_final<V: Ordered + Copy + Owned>(
+  edit target: Target<V>,
+  expired: Source,
+  now: Moment,
+  calls: [Call<V>],
+) {
   proved require any command in target.commands {
     command.source == expired and has_expired(command, now)
   }
@@ -30,7 +38,11 @@ pub fn expiry_is_final(edit target: Target<Int>, expired: Source, now: Moment, c
 
 // Looking only at the values that are returned, no two switches are closer than the minimum time,
 // unless a command above the hold's priority stands at the second.
-pub fn minimum_times_are_kept(fallback: Int, hold: Hold<Int>, calls: [Call]) -> Bool {
+pub fn minimum_times_are_kept<V: Ordered + Copy + Owned>(
+  fallback: V,
+  hold: Hold<V>,
+  calls: [Call<V>],
+) -> Bool {
   claim result
 
   var target = Target.new(fallback, hold) catch _ { return true }
@@ -63,10 +75,10 @@ pub fn minimum_times_are_kept(fallback: Int, hold: Hold<Int>, calls: [Call]) -> 
 // Looking only at the values that are returned, a held level moves only if a standing range rules
 // it out, and then to the end of a standing range. Any other move is to the fallback, or to a level
 // that a standing command names. So a command that's gone never moves the equipment again.
-pub fn only_standing_commands_move_a_level(
-  fallback: Int,
-  hold: Hold<Int>?,
-  calls: [Call],
+pub fn only_standing_commands_move_a_level<V: Ordered + Copy + Owned>(
+  fallback: V,
+  hold: Hold<V>?,
+  calls: [Call<V>],
 ) -> ProofOnly<Bool> {
   claim result
 
@@ -98,7 +110,11 @@ pub fn only_standing_commands_move_a_level(
 }
 
 // A caller who sleeps until the next change misses nothing.
-pub fn nothing_changes_early(edit target: Target<Int>, now: Moment, later: Moment) -> Bool {
+pub fn nothing_changes_early<V: Ordered + Copy + Owned>(
+  edit target: Target<V>,
+  now: Moment,
+  later: Moment,
+) -> Bool {
   require now <= later
   claim result
 
@@ -118,22 +134,22 @@ pub fn nothing_changes_early(edit target: Target<Int>, now: Moment, later: Momen
 }
 
 // Anything that a caller can do to a board.
-pub type BoardCall =
-  | add_target(Text, Int, Hold<Int>?)
+pub type BoardCall<V: Ordered + Copy + Owned> =
+  | add_target(Text, V, Hold<V>?)
   | add_group(Text, List<Text>)
-  | write(Text, Source, Demand<Int>, Moment?)
+  | write(Text, Source, Demand<V>, Moment?)
   | release(Text, Source)
   | release_everywhere(Source)
   | decide(Moment)
 
 // Whatever else is on a board or is done to it, a target there gives the same decisions as a lone
 // one that gets just the calls that reach it. So the laws above hold on a board too.
-pub fn a_target_on_a_board_acts_as_if_alone(
-  edit board: Board<Int>,
+pub fn a_target_on_a_board_acts_as_if_alone<V: Ordered + Copy + Owned>(
+  edit board: Board<V>,
   name: Str,
-  fallback: Int,
-  hold: Hold<Int>?,
-  calls: [BoardCall],
+  fallback: V,
+  hold: Hold<V>?,
+  calls: [BoardCall<V>],
 ) -> Bool {
   require not board.has(name)
   claim result
@@ -170,13 +186,13 @@ pub fn a_target_on_a_board_acts_as_if_alone(
   true
 }
 
-fn is_sent_to(board: Board<Int>, address: Str, name: Str) -> Bool {
+fn is_sent_to<V: Ordered + Copy + Owned>(board: Board<V>, address: Str, name: Str) -> Bool {
   board.targets_of(address).has(name) catch _ { false }
 }
 
 // A caller who sleeps until a report's next change misses nothing, on any target.
-pub fn no_target_changes_early(
-  edit board: Board<Int>,
+pub fn no_target_changes_early<V: Ordered + Copy + Owned>(
+  edit board: Board<V>,
   name: Str,
   now: Moment,
   later: Moment,
@@ -202,4 +218,28 @@ pub fn no_target_changes_early(
   prove decision.next_change == was.next_change
   prove decision.standings == was.standings
   decision == was
+}
+
+type Celsius = Decimal(2)
+
+// Generic code is only proved for the types that it's called with. F64 isn't here, since the claims
+// don't allow for the NaNs that the package refuses.
+pub fn laws_hold_for_each_type() {
+  call_each_law<Int>(0)
+  call_each_law<Celsius>(0.00)
+  call_each_law<Bool>(false)
+  call_each_law<Text>("")
+}
+
+fn call_each_law<V: Ordered + Copy + Owned>(value: V) {
+  now = Moment.epoch()
+  source = Source { name: "any", priority: 0 }
+  var target = Target.new(value), board = Board<V>.new()
+  target.write(source, :value(value), until: now)
+  expiry_is_final(edit target, source, now, [])
+  _ = minimum_times_are_kept(value, Hold { off: value, priority: 0 }, [])
+  _ = only_standing_commands_move_a_level(value, none, [])
+  _ = nothing_changes_early(edit target, now, now)
+  _ = a_target_on_a_board_acts_as_if_alone(edit board, "any", value, none, [])
+  _ = no_target_changes_early(edit board, "any", now, now)
 }

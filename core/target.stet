@@ -142,8 +142,11 @@ pub fn Target.decide(edit self, now: Moment) -> Decision<V> {
     }
   }
 
-  // The next change is in the future, and is no later than any expiry or the end of a wait.
-  claim if result.next_change is some(next) { now < next }
+  // The next change is in the future, and is the first expiry or the end of a wait.
+  claim if result.next_change is some(next) {
+    now < next and (result.held_until == next or any command in @commands { command.until == next })
+  }
+
   claim is_no_later(result.next_change, result.held_until)
   claim every command in @commands { is_no_later(result.next_change, command.until) }
 
