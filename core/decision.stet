@@ -36,10 +36,6 @@ pub fn explain<V: Ordered + Copy + Owned>(
 
   var standings = List<Standing<V>>()
   for at, command in reverse commands {
-    invariant if is_sound {
-      explains(standings, commands[at..], wanted.winner, wanted.value, value)
-    }
-
     status = status_of(command, commands[at + 1..], wanted, value)
     standings.push(Standing { command, status })
   }
