@@ -68,14 +68,29 @@ A call fails with a `Refusal`, and changes nothing, if it's given an unknown or 
 4. While that switch waits, a standing range may still lower or raise the held value. It doesn't go back if the range then expires, or is released, widened or outranked, even if the command that first set it still stands. Once no switch is waiting, the value is picked as usual.
 
 ## What's proved
-These are proved for Int values, for all commands and moments:
-- The winner is the best value that hasn't expired or been released. Unless a hold is keeping the target as it is, or a range above the winner excludes its value, it gets that value. A write or a release leaves other sources' commands alone.
+These are proved for Int, Bool, Text and `Decimal(2)` values, for all commands and moments.
+
+Of a target, whether it's on a board or alone:
+- The winner is the best value that hasn't expired or been released. Unless a hold is keeping the target as it is, it gets that value, moved no further than a range above the winner makes it go. A write or a release leaves other sources' commands and a running hold alone.
 - Once `decide` has seen a command expire, it never comes back, even if the clock is set back.
-- Sources at or below a hold's priority can't switch a target again until the clock has reached the end of its minimum time. A hold never outlasts its time, or keeps out a command above it.
-- The value is inside every range above the winner, unless a better range conflicts with that one. While a switch is waiting, that's proved of the ranges above the hold.
+- A target doesn't switch again until the clock has reached the end of its minimum time, unless a command above the hold leaves it no room to carry on. For one that's off, that's a command that doesn't allow off. For one that's on, it's a command that allows no value on the same side of off. A hold only delays a switch, and never outlasts its time or keeps out a command above it.
+- The value is inside every range above the winner, unless a better range conflicts with that one, and it's then at the better one's nearest end. While a switch is waiting, that's proved of the ranges above the hold.
 - While a switch is waiting, the value only differs from the last decision's if a standing range rules that one out, and it's then at the end of a standing range.
 - A value only ever moves to the fallback, to what a standing command asks for, or to the end of a standing range. So it never moves to a level that only an expired or released command asked for.
-- With no write or release, a target's decision stays the same until its `next_change`, which is always in the future. A report's is no later than any of its decisions'.
-- A group's write or release reaches each of its targets and no others. A write that's refused changes nothing.
+- The standings list each standing command once, from the best down, with the one status that's true of it. An overridden command names the winner. A limited one names a better range, above the winner, that allows nothing that it asks for. Of several, that's the one that [NOTES.md](NOTES.md) says.
+- `next_change` is the first expiry or the end of a wait, and is always in the future. With no write or release, the decision stays the same until then.
+- `decide` never panics.
 
-These are only tested, by examples and, for Int, against an independent model: the standings, exactly where ranges put a value that they exclude, which of the ranges that can't break a hold limit its value, which targets a new group gets, `release_everywhere`, that a report holds each target's own decision, the other refusals, and other value types. That a limited command has a range to blame is checked on every call.
+Of a board:
+- Through any run of calls, each target gives the same decisions as a lone one that got just the calls that reach it. No target or group is lost.
+- A new group reaches just the targets that its members do, and that never changes. A write or a release reaches each of those and no others, and `release_everywhere` reaches every target.
+- A report has each target's own decision, in the order that they were added. Its `next_change` is the earliest of theirs, and no decision changes before then unless you write or release.
+- A call is refused just if it's given an unknown or taken name, a backward range or a negative minimum time, and it then changes nothing.
+
+## What's only tested
+Boards of those four types and of F64 are run against an independent model, through every call that changes a board and with the clock set back. That and the examples are all that check:
+- Everything about F64 values, including that a NaN is refused. For a type that isn't proved, `decide` checks on every call that a limited command has a range to blame. Types other than these five aren't run.
+- Which of the ranges that can't break a hold limit its value, and which range's end a held value moves to.
+- Which `Refusal` a call fails with, and the text that a refusal or a decision prints.
+
+A program that imports the package proves a few of its claims again, for its own type of value. After you change a claim, run `slow/importer.sh` to check that it still can.
