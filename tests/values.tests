@@ -31,6 +31,34 @@ test "a negative zero is off, and can't slip past a hold" {
   expect fan.decide(minute(1)).value == 0.5
 }
 
+test "a board refuses a NaN wherever a value goes, even inside a tuple or a list" {
+  nan = 0.0 / 0.0
+  expect_nan_refused<F64>(0.0, 0.5, nan)
+  expect_nan_refused<(Int, F64)>((0, 0.0), (2, 0.5), (1, nan))
+  expect_nan_refused<List<F64>>([0.0], [2.0], [1.0, nan])
+}
+
+fn expect_nan_refused<V: Ordered + Copy + Owned>(off: V, on: V, nan: V) {
+  hold = Hold { off, priority: 30, min_on: 5m }
+  var board = Board<V>.new()
+  board.add_target("fan", off, hold)
+  board.add_group("fans", ["fan"])
+  board.add_group("empty", [])
+  board.write("fan", ann, :value(on))
+  before = board.decide(minute(0))
+
+  expect board.add_target("new", nan) fails :not_a_number
+  expect board.add_target("new", nan, hold) fails :not_a_number
+  expect board.add_target("new", off, Hold { ..hold, off: nan }) fails :not_a_number
+  for name in ["fan", "fans", "empty"] {
+    expect board.write(name, ann, :value(nan)) fails :not_a_number
+    expect board.write(name, ann, :range(nan, on)) fails :not_a_number
+    expect board.write(name, ann, :range(off, nan)) fails :not_a_number
+  }
+
+  expect board.decide(minute(0)) == before
+}
+
 test "a minimum time that's as good as forever doesn't overflow" {
   forever_on = Hold<Int> { off: 0, priority: 30, min_on: Duration.from_ms(Int.max_value()) }
   far_ahead = minute(9_000_000_000)
