@@ -74,7 +74,8 @@ Of a target, whether it's on a board or alone:
 - The winner is the best value that hasn't expired or been released. Unless a hold is keeping the target as it is, it gets that value, moved no further than a range above the winner makes it go. A write or a release leaves other sources' commands and a running hold alone.
 - Once `decide` has seen a command expire, it never comes back, even if the clock is set back.
 - A target doesn't switch again until the clock has reached the end of its minimum time, unless a command above the hold leaves it no room to carry on. For one that's off, that's a command that doesn't allow off. For one that's on, it's a command that allows no value on the same side of off. A hold only delays a switch, and never outlasts its time or keeps out a command above it.
-- The value is inside every range above the winner, unless a better range conflicts with that one, and it's then at the better one's nearest end. While a switch is waiting, that's proved of the ranges above the hold.
+- With no switch waiting, the value is inside every range above the winner, unless a better range conflicts with that one, and it's then at the better one's nearest end.
+- While a switch is waiting, the last decision's value is limited in the same way, and no further, by the ranges above the hold, above that value's source or above the present winner. A range that isn't above the hold is left out if it would switch the target, or take it through off.
 - While a switch is waiting, the value only differs from the last decision's if a standing range rules that one out, and it's then at the end of a standing range.
 - A value only ever moves to the fallback, to what a standing command asks for, or to the end of a standing range. So it never moves to a level that only an expired or released command asked for.
 - The standings list each standing command once, from the best down, with the one status that's true of it. An overridden command names the winner. A limited one names a better range, above the winner, that allows nothing that it asks for. Of several, that's the one that [NOTES.md](NOTES.md) says.
@@ -89,8 +90,7 @@ Of a board:
 
 ## What's only tested
 Boards of those four types and of F64 are run against an independent model, through every call that changes a board and with the clock set back. That and the examples are all that check:
-- Everything about F64 values, including that a NaN is refused. For a type that isn't proved, `decide` checks on every call that a limited command has a range to blame. Types other than these five aren't run.
-- Which of the ranges that can't break a hold limit its value, and which range's end a held value moves to.
+- Everything about F64 values, including that a NaN is refused. For a type that isn't proved, `decide` checks on every call that a limited command has a range to blame. Other types aren't run, except to see that a NaN inside a tuple or a list is refused.
 - Which `Refusal` a call fails with, and the text that a refusal or a decision prints.
 
 A program that imports the package proves a few of its claims again, for its own type of value. After you change a claim, run `slow/importer.sh` to check that it still can.

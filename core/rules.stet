@@ -1,5 +1,5 @@
 // The words that the claims are written in. They call none of the code that they judge.
-import ./commands { Command, Demand, Source }
+import ./commands { Choice, Command, Demand, Source }
 import ./decision { Standing, Status }
 import ./hold { Hold }
 
@@ -51,8 +51,7 @@ pub spec fn follows_winner<V: Ordered + Copy + Owned>(
     }
 }
 
-// The two are equal, or a range above the winner allows nothing that's nearer to `from` than `to`
-// is.
+// The two are equal, or a range above the winner takes `from` at least as far as `to`.
 spec fn is_pushed<V: Ordered + Copy + Owned>(
   commands: [Command<V>],
   winner: Source?,
@@ -60,10 +59,13 @@ spec fn is_pushed<V: Ordered + Copy + Owned>(
   to: V,
 ) -> Bool {
   from == to or any command in commands {
-    outranks(command.source, winner?.priority)
-      and command.demand is :range(low, high)
-      and (high <= to < from or from < to <= low)
+    outranks(command.source, winner?.priority) and pushes(command, from, to)
   }
+}
+
+// The command is a range that allows nothing that's nearer to `from` than `to` is.
+spec fn pushes<V: Ordered + Copy + Owned>(command: Command<V>, from: V, to: V) -> Bool {
+  command.demand is :range(low, high) and (high <= to < from or from < to <= low)
 }
 
 pub spec fn is_excluded<V: Ordered + Copy + Owned>(
@@ -111,28 +113,62 @@ pub spec fn objects_to<V: Ordered + Copy + Owned>(command: Command<V>, value: V)
   }
 }
 
-// The command is above the hold, has a say, and allows no value on the side of off that `level` is
-// on. If the level is off, that means that it doesn't allow off.
+// The command is above the hold, has a say, and leaves a target at this level no room to carry on.
 pub spec fn breaks_hold<V: Ordered + Copy + Owned>(
   command: Command<V>,
   hold: Hold<V>,
   winner: Source?,
   level: V,
 ) -> Bool {
-  (low, high) = match command.demand {
+  command.source.priority > hold.priority
+    and has_say(command.source, winner)
+    and not leaves_room(command.demand, hold.off, level)
+}
+
+// The demand allows a value on the side of off that `level` is on. If the level is off, that means
+// that it allows off.
+spec fn leaves_room<V: Ordered + Copy + Owned>(demand: Demand<V>, off: V, level: V) -> Bool {
+  (low, high) = match demand {
     :value(asked) => (asked, asked)
     :range(least, most) => (least, most)
   }
 
-  has_room = if level > hold.off {
-    high > hold.off
-  } else if level < hold.off {
-    low < hold.off
-  } else {
-    low <= hold.off <= high
-  }
+  if level > off { high > off } else if level < off { low < off } else { low <= off <= high }
+}
 
-  command.source.priority > hold.priority and has_say(command.source, winner) and not has_room
+// The value is the last decision's, moved no further than a range that limits it makes it go. It's
+// in each of those ranges, unless a better one of them keeps it out.
+pub spec fn is_held_level<V: Ordered + Copy + Owned>(
+  commands: [Command<V>],
+  hold: Hold<V>,
+  last: Choice<V>,
+  winner: Source?,
+  value: V,
+) -> Bool {
+  (value == last.value or any command in commands {
+    limits_held(command, hold, last, winner) and pushes(command, last.value, value)
+  })
+    and every i, command in commands {
+      if limits_held(command, hold, last, winner) and command.demand is :range(low, high) {
+        low <= value <= high or any j in i + 1..commands.size {
+          limits_held(commands[j], hold, last, winner)
+            and pushes(commands[j], if value < low { low } else { high }, value)
+        }
+      }
+    }
+}
+
+// A range limits a held value if it's above the hold. So does one that leaves room to carry on, if
+// it's above that value's source or the present winner.
+spec fn limits_held<V: Ordered + Copy + Owned>(
+  command: Command<V>,
+  hold: Hold<V>,
+  last: Choice<V>,
+  winner: Source?,
+) -> Bool {
+  Command { source, demand, .. } = command
+  is_above = outranks(source, last.winner?.priority) or outranks(source, winner?.priority)
+  source.priority > hold.priority or (is_above and leaves_room(demand, hold.off, last.value))
 }
 
 // One of the commands asks for this value, or is a range that ends at it.

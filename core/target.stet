@@ -4,8 +4,9 @@ import ./decision { Decision, earlier, explain }
 import ./hold { Hold }
 import ./refusal { Refusal, check_demand, check_hold, check_value }
 import ./rules {
-  breaks_hold, explains, follows_winner, has_expired, is_excluded, is_named, is_no_later,
-  is_range_end, is_ranked, is_valid, is_valid_target, is_winner, obeys_ranges, objects_to,
+  breaks_hold, explains, follows_winner, has_expired, is_excluded, is_held_level, is_named,
+  is_no_later, is_range_end, is_ranked, is_valid, is_valid_target, is_winner, obeys_ranges,
+  objects_to,
 }
 
 pub type Target<V: Ordered + Copy + Owned> {
@@ -118,6 +119,14 @@ pub fn Target.decide(edit self, now: Moment) -> Decision<V> {
       is_excluded(@commands, none, old @applied.value) and is_range_end(@commands, result.value)
     }
   }
+
+  // A held value is limited by just the ranges that should limit it, and keeps its source.
+  claim if result.held_until is not none and @hold is some(hold) {
+    is_held_level(@commands, hold, old @applied, result.winner, result.value)
+  }
+
+  claim @applied.winner
+    == if result.held_until is none { result.winner } else { old @applied.winner }
 
   // Every command that stands is told truly how it fares.
   claim explains(
