@@ -63,7 +63,7 @@ A call fails with a `Refusal`, and changes nothing, if it's given an unknown or 
 
 ## How a value is picked
 1. The value with the largest priority wins. In a tie, the latest write does.
-2. Every range at a strictly higher priority limits that value, and every range limits the fallback. If two ranges don't overlap, the higher one wins, at its end nearest the other.
+2. Every range at a strictly higher priority limits that value, and every range limits the fallback. They apply from the lowest up, so if two don't overlap, the higher one wins, at its end nearest the other.
 3. If that would switch the target on or off before its `Hold`'s `min_on` or `min_off` is up, it keeps the value that its last decision gave. Only a value or a range strictly above the hold's `priority` can switch it sooner. Every value but `off` counts as on, so a change of level is never held.
 4. While that switch waits, a standing range may still lower or raise the held value. It doesn't go back if the range then expires, or is released, widened or outranked, even if the command that first set it still stands. Once no switch is waiting, the value is picked as usual.
 
@@ -74,7 +74,7 @@ Of a target, whether it's on a board or alone:
 - The winner is the best value that hasn't expired or been released. Unless a hold is keeping the target as it is, it gets that value, moved no further than a range above the winner makes it go. A write or a release leaves other sources' commands and a running hold alone.
 - Once `decide` has seen a command expire, it never comes back, even if the clock is set back.
 - A target doesn't switch again until the clock has reached the end of its minimum time, unless a command above the hold leaves it no room to carry on. For one that's off, that's a command that doesn't allow off. For one that's on, it's a command that allows no value on the same side of off. A hold only delays a switch, and never outlasts its time or keeps out a command above it.
-- With no switch waiting, the value is inside every range above the winner, unless a better range conflicts with that one, and it's then at the better one's nearest end.
+- With no switch waiting, the value is inside every range above the winner, unless a better range conflicts with that one. It's then no further outside than the better one's nearest end.
 - While a switch is waiting, the last decision's value is limited in the same way, and no further, by the ranges above the hold, above that value's source or above the present winner. A range that isn't above the hold is left out if it would switch the target, or take it through off.
 - While a switch is waiting, the value only differs from the last decision's if a standing range rules that one out, and it's then at the end of a standing range.
 - A value only ever moves to the fallback, to what a standing command asks for, or to the end of a standing range. So it never moves to a level that only an expired or released command asked for.

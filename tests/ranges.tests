@@ -40,6 +40,14 @@ test "of two ranges that conflict, the higher wins, at its end nearest the lower
   expect light.decide(minute(0)).value == 20
 }
 
+test "a range that loses a conflict still outranks the ranges below it" {
+  var light = Target<Int>.new(each(0, 85))
+  light.write(ann, :range(30, 90))
+  light.write(automation, :range(0, 10))
+  light.write(schedule, :range(80, 100))
+  expect light.decide(minute(0)).value == 30
+}
+
 test "a range that's backward or has a NaN is refused" {
   var setpoint = Target<F64>.new(16.0)
   setpoint.write(ann, :range(18.0, F64.infinity()))
