@@ -2,6 +2,9 @@
 
 ## Open questions
 - **Does a held level stay when its range goes, if a second range still rules it out?** It moves, since a standing range still limits a held value. Say that a range of 0 to 30 holds a pump at 30, against a lower range of 50 to 100. When the first expires, the pump goes to 50.
+- **May a range that has lost to a request for off speed up a held pump?** It does, for the same reason. A saver (40) allows 0 to 30, an automation (20) allows 50 to 100, and a schedule (10) asks for 80, so the pump runs at 30. If the saver then allows only 0, or asks for 0, the pump goes up to 50 until its minimum time is over. The other answer is that only a range above the hold may move a held value further from off. That would keep the pump at 30 here and above, and at 20 below, but it could then run under a standing range's low end.
+- **Whose is a held level that a range set?** It's the source of the value that the range limited, or else the fallback's, and not the range's. So a range below that one can move it. A saver (40) starts a pump at 20 by allowing 20 to 30, and then asks for 0. A schedule (10) that allows only 100 then takes the held pump to 100. If the level were the saver's, it would stay at 20.
+- **Is going straight into reverse a switch?** It isn't, since every value but off counts as on. Any source that wins can take a motor from 80 to -80 during its minimum on time, with no time off between. The other answer is to hold it, as if it went through off.
 
 ## Rules that must always hold
 1. The highest command still standing decides. When I release mine, the best one left takes over, and nobody else's is touched.

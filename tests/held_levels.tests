@@ -114,3 +114,24 @@ test "a range that a better one kept out limits the held level once that one has
   expect_held(edit pump, at: 2, level: 30)
   expect_held(edit pump, at: 3, level: 50)
 }
+
+// The next two show today's answers to open questions in NOTES.md.
+test "a cap that's tightened to off no longer keeps a lower range from the held level" {
+  var pump = new_pump()
+  pump.write(schedule, :value(80))
+  pump.write(automation, :range(50, 100))
+  pump.write(saver, :range(0, 30))
+  expect_free(edit pump, at: 0, level: 30)
+  pump.write(saver, each(:range(0, 0), :value(0)))
+  expect_held(edit pump, at: 1, level: 50)
+  expect_free(edit pump, at: 10, level: 0)
+}
+
+test "a level that a range made of the fallback is limited by any range while it's held" {
+  var pump = new_pump()
+  pump.write(saver, :range(20, 30))
+  expect_free(edit pump, at: 0, level: 20)
+  pump.write(saver, :value(0))
+  pump.write(schedule, :range(100, 100))
+  expect_held(edit pump, at: 1, level: 100)
+}

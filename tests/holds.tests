@@ -31,6 +31,13 @@ test "a change of level isn't held, and doesn't restart the hold" {
   expect pump.decide(minute(5)).value == 0
 }
 
+test "going straight into reverse is a change of level, so it isn't held" {
+  var pump = running_pump()
+  pump.write(schedule, :value(-80))
+  reversed = pump.decide(minute(1))
+  expect reversed.value == -80 and reversed.held_until is none
+}
+
 test "a value or a range from above breaks a hold, and starts the next" {
   var pump = running_pump()
   pump.write(safety, each(:value(0), :range(0, 0)))
