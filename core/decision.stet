@@ -80,6 +80,7 @@ fn limiter_of<V: Ordered + Copy + Owned>(
       }
     }
 
+    // The limiter is the best of the ranges so far that block the demand.
     invariant if are_valid and limiter is some(source) {
       any i in at..better.size {
         better[i].source == source
