@@ -2,7 +2,7 @@
 import ./core/board { Board }
 import ./core/commands { Demand, Source, choose }
 import ./core/hold { Hold }
-import ./core/rules { has_expired, is_excluded, is_named, is_range_end }
+import ./core/rules { has_expired, is_excluded, is_inside_ranges, is_named, is_range_end, is_toward_off }
 import ./core/target { Target }
 
 // Anything that a caller can do to a target. The moments needn't be in order.
@@ -101,6 +101,38 @@ pub fn only_standing_commands_move_a_level<V: Ordered + Copy + Owned>(
         }
 
         spec is_kept = is_kept and (decision.value == level or may_move)
+        spec level = decision.value
+      }
+    }
+  }
+
+  proof_only(is_kept)
+}
+
+// Looking only at the values that are returned, a held level only ever moves toward off, and is
+// inside every range that stands above the hold.
+pub fn a_held_level_only_moves_toward_off<V: Ordered + Copy + Owned>(
+  fallback: V,
+  hold: Hold<V>,
+  calls: [Call<V>],
+) -> ProofOnly<Bool> {
+  claim result
+
+  var target = Target.new(fallback, hold) catch _ { return proof_only(true) }
+  spec var level = fallback
+  spec var is_kept = true
+  for call in calls {
+    invariant is_kept and target.hold == hold and target.is_at(level)
+
+    match call {
+      :write(source, demand, until) => target.write(source, demand, until) catch _ {}
+      :release(source) => target.release(source)
+      :decide(now) => {
+        spec standing = target.commands.filter(command => not has_expired(command, now))
+        decision = target.decide(now)
+        spec is_safe = is_toward_off(hold.off, level, decision.value)
+          and is_inside_ranges(standing, hold.priority, decision.value)
+        spec is_kept = is_kept and (decision.held_until is none or is_safe)
         spec level = decision.value
       }
     }
@@ -240,6 +272,7 @@ fn call_each_law<V: Ordered + Copy + Owned>(value: V) {
   expiry_is_final(edit target, source, now, [])
   _ = minimum_times_are_kept(value, Hold { off: value, priority: 0 }, [])
   _ = only_standing_commands_move_a_level(value, none, [])
+  _ = a_held_level_only_moves_toward_off(value, Hold { off: value, priority: 0 }, [])
   _ = nothing_changes_early(edit target, now, now)
   _ = a_target_on_a_board_acts_as_if_alone(edit board, "any", value, none, [])
   _ = no_target_changes_early(edit board, "any", now, now)

@@ -1,6 +1,6 @@
 // Minimum on and off times.
 import ./commands { Choice, Command, Source, limit }
-import ./rules { breaks_hold, is_excluded, is_held_level, is_range_end, is_ranked, obeys_ranges }
+import ./rules { breaks_hold, is_excluded, is_limited_level, is_range_end, is_ranked, obeys_ranges }
 
 // How long a target has to stay on or off once it has switched. Every value but `off` counts as on,
 // and a change from one such value to another is never held.
@@ -41,7 +41,7 @@ internal fn Hold.held_value(
 fn Hold.limit_held(self, commands: [Command<V>], applied: Choice<V>, wanted: Choice<V>) -> V {
   proved require is_ranked(commands)
   claim obeys_ranges(commands, @priority, result)
-  claim is_held_level(commands, self, applied, wanted.winner, result)
+  claim is_limited_level(commands, self, applied, wanted.winner, result)
   claim result == applied.value
     or (is_excluded(commands, none, applied.value) and is_range_end(commands, result))
 

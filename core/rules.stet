@@ -136,9 +136,42 @@ spec fn leaves_room<V: Ordered + Copy + Owned>(demand: Demand<V>, off: V, level:
   if level > off { high > off } else if level < off { low < off } else { low <= off <= high }
 }
 
+// Going from one level to the other is neither away from off nor through it.
+pub spec fn is_toward_off<V: Ordered + Copy + Owned>(off: V, from: V, to: V) -> Bool {
+  off <= to <= from or from <= to <= off
+}
+
+// The value is in every range above this priority, with no exception for ranges that conflict.
+pub spec fn is_inside_ranges<V: Ordered + Copy + Owned>(
+  commands: [Command<V>],
+  priority: Int,
+  value: V,
+) -> Bool {
+  every command in commands {
+    if command.source.priority > priority and command.demand is :range(low, high) {
+      low <= value <= high
+    }
+  }
+}
+
+// The value is where the ranges take the last decision's, if that's toward off. Otherwise it's the
+// last decision's.
+pub spec fn is_held_level<V: Ordered + Copy + Owned>(
+  commands: [Command<V>],
+  hold: Hold<V>,
+  last: Choice<V>,
+  winner: Source?,
+  value: V,
+) -> Bool {
+  any limited: V {
+    is_limited_level(commands, hold, last, winner, limited)
+      and value == if is_toward_off(hold.off, last.value, limited) { limited } else { last.value }
+  }
+}
+
 // The value is the last decision's, moved no further than a range that limits it makes it go. It's
 // in each of those ranges, unless a better one of them keeps it out.
-pub spec fn is_held_level<V: Ordered + Copy + Owned>(
+pub spec fn is_limited_level<V: Ordered + Copy + Owned>(
   commands: [Command<V>],
   hold: Hold<V>,
   last: Choice<V>,

@@ -4,8 +4,8 @@ import ./decision { Decision, earlier, explain }
 import ./hold { Hold }
 import ./refusal { Refusal, check_demand, check_hold, check_value }
 import ./rules {
-  breaks_hold, explains, follows_winner, has_expired, is_excluded, is_held_level, is_named,
-  is_no_later, is_range_end, is_ranked, is_valid, is_valid_target, is_winner, obeys_ranges,
+  breaks_hold, explains, follows_winner, has_expired, is_excluded, is_held_level, is_inside_ranges, is_named,
+  is_no_later, is_range_end, is_ranked, is_toward_off, is_valid, is_valid_target, is_winner, obeys_ranges,
   objects_to,
 }
 
@@ -118,6 +118,12 @@ pub fn Target.decide(edit self, now: Moment) -> Decision<V> {
     } else {
       is_excluded(@commands, none, old @applied.value) and is_range_end(@commands, result.value)
     }
+  }
+
+  // While a switch waits, the level only moves toward off, and no range above the hold is broken.
+  claim if result.held_until is not none and @hold is some(hold) {
+    is_toward_off(hold.off, old @applied.value, result.value)
+      and is_inside_ranges(@commands, hold.priority, result.value)
   }
 
   // A held value is limited by just the ranges that should limit it, and keeps its source.

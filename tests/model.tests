@@ -62,7 +62,16 @@ fn Model.held_value(self, wanted: Int, priority: Int) -> Int? {
         and all_values.any(value => permits(command, value) and (value - hold.off).sign() == side))
   }))
 
-  if (kept == hold.off) == was_off { kept } else { none }
+  if (kept == hold.off) != was_off { return none }
+  [kept, @last_value].min_by(value => (value - hold.off).abs())
+}
+
+// What any held level has to meet, whatever rule picked it.
+fn Model.check_held_level(self, hold: Hold<Int>, level: Int) {
+  expect min(hold.off, @last_value) <= level <= max(hold.off, @last_value)
+  for command in @newest_first {
+    if command.source.priority > hold.priority { expect permits(command, level) }
+  }
 }
 
 // A time that has been served stays served, even if the clock is then set back.
@@ -78,6 +87,10 @@ fn Model.check(edit self, decision: Decision<Int>, now: Moment) {
   priority = best?.source.priority else -1
   asked = if best?.demand is some(:value(value)) { value } else { @fallback }
   wanted = nearest_allowed(asked, commands.filter(command => command.source.priority > priority))
+
+  if decision.held_until is not none and @hold is some(hold) {
+    @check_held_level(hold, decision.value)
+  }
 
   @forget_served_time(now)
   held = @held_value(wanted, priority)
