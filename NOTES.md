@@ -1,24 +1,26 @@
 # Notes
 
 ## Open questions
-- **Does a held level stay when its range goes, if a second range still rules it out?** It moves, since a standing range still limits a held value. Say that a range of 0 to 30 holds a pump at 30, against a lower range of 50 to 100. When the first expires, the pump goes to 50.
-- **May a range that has lost to a request for off speed up a held pump?** It does, for the same reason. A saver (40) allows 0 to 30, an automation (20) allows 50 to 100, and a schedule (10) asks for 80, so the pump runs at 30. If the saver then allows only 0, or asks for 0, the pump goes up to 50 until its minimum time is over. The other answer is that only a range above the hold may move a held value further from off. That would keep the pump at 30 here and above, and at 20 below, but it could then run under a standing range's low end.
-- **Whose is a held level that a range set?** It's the source of the value that the range limited, or else the fallback's, and not the range's. So a range below that one can move it. A saver (40) starts a pump at 20 by allowing 20 to 30, and then asks for 0. A schedule (10) that allows only 100 then takes the held pump to 100. If the level were the saver's, it would stay at 20.
+- **Whose is a held level that a range set?** It's the source of the value that the range limited, or else the fallback's, and not the range's. So a range below that one can move it. A saver (40) starts a pump at 20 by allowing 20 to 30, and then asks for 0. A schedule (10) that allows 0 to 5 then takes the held pump to 5. If the level were the saver's, it would stay at 20.
 - **Is going straight into reverse a switch?** It isn't, since every value but off counts as on. Any source that wins can take a motor from 80 to -80 during its minimum on time, with no time off between. The other answer is to hold it, as if it went through off.
 
 ## Rules that must always hold
 1. The highest command still standing decides. When I release mine, the best one left takes over, and nobody else's is touched.
 2. A command that has expired never comes back.
 3. My equipment is never switched before its minimum on or off time is up, except by a priority declared above the hold.
-4. A range set from above limits every value commanded below it.
+4. A range set from above limits every value commanded below it. While a switch is waiting, this gives way to rule 10.
 5. If I sleep until the moment that I'm given, I miss no change.
 6. I'm told truly who is overridden, and by whom.
 7. A group command reaches every member and no other target. If it's refused, it changes nothing.
 8. While a switch is waiting, my equipment's level only moves if a standing range rules out the level that it has.
 9. A command that has expired or been released never moves my equipment again.
+10. While a switch is waiting, my equipment's level only ever moves toward off.
+11. While a switch is waiting, the level is inside every range set above the hold.
 
 ## Other rules
-- A hold wins over a range that isn't above it. The range still limits the held value if it's above that value's source or the present winner, but never takes it to off or through off.
+- A hold wins over a range that isn't above it. The range still limits the held value if it's above that value's source or the present winner, but never takes it to off, through off or further from off.
+- A held level stays when its cap goes, even if a lower range rules that level out. Say that a range of 0 to 30 keeps a pump at 30, against a lower range of 50 to 100. Whether the first expires during a wait, or is replaced by a request for off, the pump stays at 30 for as long as the switch waits.
+- A range that may not take a held level further from off still wins a conflict with a lower range. A pump that's held at 30 stays there under a range of 60 to 100, though a lower one allows 0 to 10.
 - A minimum time starts at the decision that reports the switch, so a caller who is late never shortens it.
 - A group command is written to each member, and replaces what that source had there.
 - A new target starts with no hold running, so a program that restarts forgets any hold that it had.

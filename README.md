@@ -65,7 +65,9 @@ A call fails with a `Refusal`, and changes nothing, if it's given an unknown or 
 1. The value with the largest priority wins. In a tie, the latest write does.
 2. Every range at a strictly higher priority limits that value, and every range limits the fallback. They apply from the lowest up, so if two don't overlap, the higher one wins, at its end nearest the other.
 3. If that would switch the target on or off before its `Hold`'s `min_on` or `min_off` is up, it keeps the value that its last decision gave. Only a value or a range strictly above the hold's `priority` can switch it sooner. Every value but `off` counts as on, so a change of level is never held.
-4. While that switch waits, a standing range may still lower or raise the held value. It doesn't go back if the range then expires, or is released, widened or outranked, even if the command that first set it still stands. Once no switch is waiting, the value is picked as usual.
+4. While that switch waits, standing ranges may still take the held value nearer to `off`. If they'd take it further from `off`, it stays where it is. It doesn't go back if a range then expires, or is released, widened or outranked, even if the command that first set it still stands. Once no switch is waiting, the value is picked as usual.
+
+So **a held pump may run under the low end of a standing range** that has lost to a request for off. There, the rule that a range limits every value below it gives way to the hold. A range that rules out off, and hasn't lost, ends the wait, so it raises the level at once.
 
 ## What's proved
 These are proved for Int, Bool, Text and `Decimal(2)` values, for all commands and moments.
@@ -75,7 +77,8 @@ Of a target, whether it's on a board or alone:
 - Once `decide` has seen a command expire, it never comes back, even if the clock is set back.
 - A target doesn't switch again until the clock has reached the end of its minimum time, unless a command above the hold leaves it no room to carry on. For one that's off, that's a command that doesn't allow off. For one that's on, it's a command that allows no value on the same side of off. A hold only delays a switch, and never outlasts its time or keeps out a command above it.
 - With no switch waiting, the value is inside every range above the winner, unless a better range conflicts with that one. It's then no further outside than the better one's nearest end.
-- While a switch is waiting, the last decision's value is limited in the same way, and no further, by the ranges above the hold, above that value's source or above the present winner. A range that isn't above the hold is left out if it would switch the target, or take it through off.
+- While a switch is waiting, the value only ever moves toward off, and it's inside every range above the hold.
+- While a switch is waiting, the last decision's value is limited by the ranges above the hold, above that value's source or above the present winner. They move it no further than they must, and of two that conflict the better one wins. If that gives a value nearer to off, the target takes it, and otherwise it stays where it is. A range that isn't above the hold is left out if it would switch the target, or take it through off.
 - While a switch is waiting, the value only differs from the last decision's if a standing range rules that one out, and it's then at the end of a standing range.
 - A value only ever moves to the fallback, to what a standing command asks for, or to the end of a standing range. So it never moves to a level that only an expired or released command asked for.
 - The standings list each standing command once, from the best down, with the one status that's true of it. An overridden command names the winner. A limited one names a better range, above the winner, that allows nothing that it asks for. Of several, that's the one that [NOTES.md](NOTES.md) says.

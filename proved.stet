@@ -2,7 +2,9 @@
 import ./core/board { Board }
 import ./core/commands { Demand, Source, choose }
 import ./core/hold { Hold }
-import ./core/rules { has_expired, is_excluded, is_inside_ranges, is_named, is_range_end, is_toward_off }
+import ./core/rules {
+  has_expired, is_excluded, is_inside_ranges, is_named, is_range_end, is_toward_off,
+}
 import ./core/target { Target }
 
 // Anything that a caller can do to a target. The moments needn't be in order.

@@ -34,7 +34,15 @@ internal fn Hold.held_value(
   if not @is_switch(applied.value, wanted.value) { return none }
   if wanted.winner is some(winner) and @yields_to(winner) { return none }
   value = @limit_held(commands, applied, wanted)
-  if @is_switch(applied.value, value) { none } else { value }
+  if @is_switch(applied.value, value) { return none }
+
+  // This comes after the ranges are settled, since one that may not move the level away from off
+  // still outranks a lower one that would move it nearer.
+  if @is_further_from_off(value, applied.value) { applied.value } else { value }
+}
+
+fn Hold.is_further_from_off(self, value: V, than: V) -> Bool {
+  @off < than < value or value < than < @off
 }
 
 // The last decision's value, as limited by the ranges that the hold heeds.
@@ -53,7 +61,7 @@ fn Hold.limit_held(self, commands: [Command<V>], applied: Choice<V>, wanted: Cho
 
   claim if is_off_allowed { result == @off or @is_same_side(applied.value, result) }
 
-  // The result is held next time, and the same ranges mustn't move it again.
+  // The result may be held next time, and the same ranges mustn't move it again.
   spec was_settled = @is_settled(commands, applied, wanted, applied.value)
   claim @is_settled(commands, applied, wanted, result)
   claim if was_settled { result == applied.value }

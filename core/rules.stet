@@ -154,6 +154,20 @@ pub spec fn is_inside_ranges<V: Ordered + Copy + Owned>(
   }
 }
 
+// Ranges that conflict leave room for only one value. So if two values obey them, none conflict.
+pub proof fn no_ranges_conflict<V: Ordered + Copy + Owned>(
+  commands: [Command<V>],
+  priority: Int,
+  a: V,
+  b: V,
+) {
+  require is_ranked(commands) and a != b
+  require obeys_ranges(commands, priority, a) and obeys_ranges(commands, priority, b)
+  claim is_inside_ranges(commands, priority, a) and is_inside_ranges(commands, priority, b)
+
+  if commands.size > 0 { no_ranges_conflict(commands[1..], priority, a, b) }
+}
+
 // The value is where the ranges take the last decision's, if that's toward off. Otherwise it's the
 // last decision's.
 pub spec fn is_held_level<V: Ordered + Copy + Owned>(

@@ -4,9 +4,9 @@ import ./decision { Decision, earlier, explain }
 import ./hold { Hold }
 import ./refusal { Refusal, check_demand, check_hold, check_value }
 import ./rules {
-  breaks_hold, explains, follows_winner, has_expired, is_excluded, is_held_level, is_inside_ranges, is_named,
-  is_no_later, is_range_end, is_ranked, is_toward_off, is_valid, is_valid_target, is_winner, obeys_ranges,
-  objects_to,
+  breaks_hold, explains, follows_winner, has_expired, is_excluded, is_held_level, is_inside_ranges,
+  is_named, is_no_later, is_range_end, is_ranked, is_toward_off, is_valid, is_valid_target,
+  is_winner, no_ranges_conflict, obeys_ranges, objects_to,
 }
 
 pub type Target<V: Ordered + Copy + Owned> {
@@ -126,7 +126,7 @@ pub fn Target.decide(edit self, now: Moment) -> Decision<V> {
       and is_inside_ranges(@commands, hold.priority, result.value)
   }
 
-  // A held value is limited by just the ranges that should limit it, and keeps its source.
+  // A held value goes just as far toward off as the ranges that limit it say, and keeps its source.
   claim if result.held_until is not none and @hold is some(hold) {
     is_held_level(@commands, hold, old @applied, result.winner, result.value)
   }
@@ -179,6 +179,7 @@ pub fn Target.decide(edit self, now: Moment) -> Decision<V> {
   } else {
     proof if @hold is some(hold) {
       hold.held_value_stays(@commands, @applied, wanted, decision.value)
+      no_ranges_conflict(@commands, hold.priority, decision.value, wanted.value)
     }
 
     @applied.value = decision.value
