@@ -77,7 +77,7 @@ test "a decision prints its reasons" {
   expect "{pump.decide(minute(0))}" == """
     70
       safety (31) allows 0 to 70: obeyed
-      schedule (10) asks for 80: limited by safety
+      schedule (10) asks for 80: limited by safety (31)
     """
 
   pump.write(ann, :value(0), until: minute(9))
@@ -85,6 +85,19 @@ test "a decision prints its reasons" {
     70, held until 1970-01-01T00:05:00.000Z
       safety (31) allows 0 to 70: obeyed
       Ann (30) asks for 0 until 1970-01-01T00:09:00.000Z: waiting for the minimum time
-      schedule (10) asks for 80: overridden by Ann
+      schedule (10) asks for 80: overridden by Ann (30)
+    """
+}
+
+test "a name at several priorities isn't said to be in its own way" {
+  var lamp = Target<Int>.new(0)
+  lamp.write(Source { ..ann, priority: 10 }, :value(30))
+  lamp.write(Source { ..ann, priority: 30 }, :value(100))
+  lamp.write(Source { ..ann, priority: 40 }, :range(0, 70))
+  expect "{lamp.decide(minute(0))}" == """
+    70
+      Ann (40) allows 0 to 70: obeyed
+      Ann (30) asks for 100: limited by Ann (40)
+      Ann (10) asks for 30: overridden by Ann (30)
     """
 }

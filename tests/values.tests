@@ -13,7 +13,7 @@ test "a Decimal is limited, held and printed to its last place" {
   expect "{board.decide(minute(0)).decisions["boiler"]}" == """
     21.50
       safety (31) allows 0.00 to 21.50: obeyed
-      schedule (10) asks for 21.51: limited by safety
+      schedule (10) asks for 21.51: limited by safety (31)
     """
 
   board.write("boiler", schedule, :value(0.01))
