@@ -101,3 +101,35 @@ test "a name at several priorities isn't said to be in its own way" {
       Ann (10) asks for 30: overridden by Ann (30)
     """
 }
+
+// There are few of these, so that names and priorities are often shared.
+type Small = Int where -2 <= it <= 2
+type Write { is_ann: Bool, priority: Small, level: Small, other_end: Small? }
+
+test "printed blame points to just the line of the source in the way" (writes: List<Write>) {
+  var lamp = Target<Int>.new(0)
+  for write in writes {
+    Write { is_ann, priority, level, other_end } = write
+    source = Source { name: if is_ann { "Ann" } else { "Bob" }, priority }
+    if other_end is some(end) {
+      lamp.write(source, :range(min(level, end), max(level, end)))
+    } else {
+      lamp.write(source, :value(level))
+    }
+  }
+
+  decision = lamp.decide(minute(0))
+  printed = "{decision}"
+  lines = printed.lines()[1..]
+  for at, standing in decision.standings {
+    by = match standing.status {
+      :overridden(source) | :limited(source) => source
+      :obeyed | :waiting => continue
+    }
+
+    blamed = lines[at].cut_text(" by ").1 else panic("this line has to blame someone")
+    expect lines.count(line => line.starts_with("  {blamed} ")) == 1
+    expect lines[..at].find_where(line => line.starts_with("  {blamed} ")) is some(found)
+      and decision.standings[found].command.source == by
+  }
+}
