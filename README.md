@@ -34,8 +34,8 @@ fn main() {
 ```text
 lamp: 70
   energy saver (40) allows 0 to 70: obeyed
-  Ann (30) asks for 100: limited by energy saver
-  schedule (10) asks for 30: overridden by Ann
+  Ann (30) asks for 100: limited by energy saver (40)
+  schedule (10) asks for 30: overridden by Ann (30)
 fan: 60
 decide again in 600s
 ```

@@ -123,7 +123,7 @@ pub Standing<V: Ordered + Copy + Owned + Shown> is Shown {
     }
 
     expiry = if until is some(end) { " until {end}" } else { "" }
-    "{source.name} ({source.priority}) {request}{expiry}: {@status}"
+    "{label_of(source)} {request}{expiry}: {@status}"
   }
 }
 
@@ -131,9 +131,12 @@ pub Status is Shown {
   fn text(self) -> Text {
     match self {
       :obeyed => "obeyed"
-      :overridden(source) => "overridden by {source.name}"
-      :limited(source) => "limited by {source.name}"
+      :overridden(source) => "overridden by {label_of(source)}"
+      :limited(source) => "limited by {label_of(source)}"
       :waiting => "waiting for the minimum time"
     }
   }
 }
+
+// A name alone could be any of several sources.
+fn label_of(source: Source) -> Text { "{source.name} ({source.priority})" }

@@ -102,6 +102,13 @@ test "a name at several priorities isn't said to be in its own way" {
     """
 }
 
+test "a later range at the winner's priority is listed first, though it's overridden" {
+  var lamp = Target<Int>.new(0)
+  lamp.write(ann, :value(0))
+  lamp.write(bob, :range(1, 1))
+  expect statuses(lamp.decide(minute(0))) == [(bob, :overridden(ann)), (ann, :obeyed)]
+}
+
 // There are few of these, so that names and priorities are often shared.
 type Small = Int where -2 <= it <= 2
 type Write { is_ann: Bool, priority: Small, level: Small, other_end: Small? }
@@ -129,7 +136,8 @@ test "printed blame points to just the line of the source in the way" (writes: L
 
     blamed = lines[at].cut_text(" by ").1 else panic("this line has to blame someone")
     expect lines.count(line => line.starts_with("  {blamed} ")) == 1
-    expect lines[..at].find_where(line => line.starts_with("  {blamed} ")) is some(found)
+    expect lines.find_where(line => line.starts_with("  {blamed} ")) is some(found)
+      and found != at
       and decision.standings[found].command.source == by
   }
 }
