@@ -1,8 +1,7 @@
 # Notes
 
 ## Open questions
-- **Whose is a held level that a range set?** It's the source of the value that the range limited, or else the fallback's, and not the range's. So a range below that one can move it. A saver (40) starts a pump at 20 by allowing 20 to 30, and then asks for 0. A schedule (10) that allows 0 to 5 then takes the held pump to 5. If the level were the saver's, it would stay at 20.
-- **Is going straight into reverse a switch?** It isn't, since every value but off counts as on. Any source that wins can take a motor from 80 to -80 during its minimum on time, with no time off between. The other answer is to hold it, as if it went through off.
+None.
 
 ## Rules that must always hold
 1. The highest command still standing decides. When I release mine, the best one left takes over, and nobody else's is touched.
@@ -21,6 +20,8 @@
 - A hold wins over a range that isn't above it. The range still limits the held value if it's above that value's source or the present winner, but never takes it to off, through off or further from off.
 - A held level stays when its cap goes, even if a lower range rules that level out. Say that a range of 0 to 30 keeps a pump at 30, against a lower range of 50 to 100. Whether the first expires during a wait, or is replaced by a request for off, the pump stays at 30 for as long as the switch waits.
 - A range that may not take a held level further from off still wins a conflict with a lower range. A pump that's held at 30 stays there under a range of 60 to 100, though a lower one allows 0 to 10.
+- A held level that a range set belongs to the source of the value that the range limited, or else to the fallback, and not to the range. So a lower range may still take it nearer to off. A saver (40) starts a pump at 20 by allowing 20 to 30, and then asks for 0. A schedule (10) that allows 0 to 5 then takes the held pump to 5.
+- Going straight into reverse isn't a switch, so no hold delays it.
 - A minimum time starts at the decision that reports the switch, so a caller who is late never shortens it.
 - A group command is written to each member, and replaces what that source had there.
 - A new target starts with no hold running, so a program that restarts forgets any hold that it had.
@@ -31,7 +32,6 @@
 - Both ends of a range are allowed. Of two conflicting ranges at one priority, the later wins.
 - A switch that breaks a hold starts the next minimum time as any other does.
 - A hold can keep a value after its command has expired or been released. The command itself is gone.
-- A clock that's set back lengthens a running hold, and one that jumps forward shortens it.
 - The answer includes its explanation, so `next_change` also names the expiry of an overridden command.
 - A lower value is overridden even if it equals the winner's.
 - A range at or below the winner's priority is obeyed if the value happens to be in it, and is otherwise overridden. It's never blamed.

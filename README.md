@@ -69,6 +69,10 @@ A call fails with a `Refusal`, and changes nothing, if it's given an unknown or 
 
 So **a held pump may run under the low end of a standing range** that has lost to a request for off. There, the rule that a range limits every value below it gives way to the hold. A range that rules out off, and hasn't lost, ends the wait, so it raises the level at once.
 
+## Limits
+- **Going straight into reverse isn't a switch,** since every value but `off` counts as on. Any source that wins can take a motor from 80 to -80 during its minimum on time, with no time off between.
+- **A hold goes by the clock that you pass to `decide`.** A clock that's set back lengthens a running hold by as much, and one that's set forward shortens it or ends it.
+
 ## What's proved
 These are proved for Int, Bool, Text and `Decimal(2)` values, for all commands and moments.
 
