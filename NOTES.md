@@ -15,6 +15,10 @@ None.
 9. A command that has expired or been released never moves my equipment again.
 10. While a switch is waiting, my equipment's level only ever moves toward off.
 11. While a switch is waiting, the level is inside every range set above the hold.
+12. With the same set-up, a restored board answers all later writes, releases and decisions just as the saved one would have.
+13. A restart never cuts short a running minimum time on a target that still has a hold.
+14. A refused restore changes nothing.
+15. No text that I restore crashes my program, or brings in a command that a write would refuse.
 
 ## Other rules
 - A hold wins over a range that isn't above it. The range still limits the held value if it's above that value's source or the present winner, but never takes it to off, through off or further from off.
@@ -24,7 +28,7 @@ None.
 - Going straight into reverse isn't a switch, so no hold delays it.
 - A minimum time starts at the decision that reports the switch, so a caller who is late never shortens it.
 - A group command is written to each member, and replaces what that source had there.
-- A new target starts with no hold running, so a program that restarts forgets any hold that it had.
+- A new target starts with no hold running, so a program that restarts without restoring forgets any hold that it had.
 - A command has expired at its `until`, and not just after it.
 - A source has one command on a target, so its value replaces its range. One that's written already expired still replaces the last.
 - The same name at two priorities is two sources.
@@ -37,3 +41,8 @@ None.
 - A range at or below the winner's priority is obeyed if the value happens to be in it, and is otherwise overridden. It's never blamed.
 - Of several ranges that rule a command out, the best one that ends at the picked value is blamed, or else the best of all. The picked value is the one before any hold.
 - A group may be empty.
+- A write or a release that's accepted puts a board in use even if it changes no command, as with an empty group. One that's refused doesn't.
+- A target that's added after a restore is new, even if its name was skipped. A later save has nothing of what was skipped.
+- A target that's restored without a hold drops its running minimum time for good, even if the next restart gives the hold back.
+- After a restart with a new off value, that value says what a switch is. A pump that's resting at 0 may go straight to 80 if off is now 5, since both count as on.
+- A save doesn't name its type of value. A board of another type reads it if it can hold every value just as it's written. So 21.50 can be read with three places or as a float, but not as a whole number, and the text "21.50" is never a number. An infinity is written as the text "Infinity" or "-Infinity", so those can pass for each other.
