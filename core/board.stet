@@ -1,9 +1,11 @@
 // A set of named targets that are commanded and decided together.
+import json { Json }
 import ./commands { Command, Demand, Source }
 import ./decision { Decision, earlier }
 import ./hold { Hold }
 import ./refusal { Refusal, check_demand }
 import ./rules { is_no_later, is_valid, is_valid_target }
+import ./save { Save, SavedTarget, write_save }
 import ./target { Target }
 
 // Targets and groups share one set of names, so a command can be addressed to either.
@@ -219,6 +221,14 @@ pub fn Board.decide(edit self, now: Moment) -> Report<V> {
   }
 
   report
+}
+
+// Returns every target's commands, level and running minimum time, as one line of text. Store it
+// after each decision, before applying that decision's values.
+pub fn Board.save<V: Ordered + Copy + Owned + Json>(self) -> Text {
+  var targets = Map<Text, SavedTarget<V>>()
+  for name, target in @targets { targets[name] = target.saved() }
+  write_save(Save { targets })
 }
 
 // Lets proved.stet speak of one of the targets.

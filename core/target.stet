@@ -8,6 +8,7 @@ import ./rules {
   is_named, is_no_later, is_range_end, is_ranked, is_toward_off, is_valid, is_valid_target,
   is_winner, no_ranges_conflict, obeys_ranges, objects_to,
 }
+import ./save { SavedTarget }
 
 pub type Target<V: Ordered + Copy + Owned> {
   pub readonly fallback: V,
@@ -209,6 +210,11 @@ fn Target.accept(edit self, wanted: Choice<V>, now: Moment) {
   }
 
   @applied = wanted
+}
+
+// What's kept of it through a restart.
+internal fn Target.saved(self) -> SavedTarget<V> {
+  SavedTarget { commands: @commands, applied: @applied, hold_ends: @hold_ends }
 }
 
 // What each call makes of a copy of the target. Board's claims use these to say that it treats its

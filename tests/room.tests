@@ -1,0 +1,27 @@
+// The set-up that the tests of saving and restoring share.
+import ranked { Board, Hold, Source }
+import ./helpers { ann, bob, minute, schedule }
+
+pub const saver = Source { name: "saver", priority: 40 }
+pub const safety = Source { name: "safety", priority: 90 }
+
+pub const ten_minutes = Hold<Int> { off: 0, priority: 50, min_on: 10m, min_off: 10m }
+
+pub fn new_room(pump_hold: Hold<Int>? = ten_minutes) -> Board<Int> {
+  var board = Board<Int>.new()
+  board.add_target("pump", 0, pump_hold)
+  board.add_target("lamp", 0)
+  board.add_group("room", ["pump", "lamp"])
+  board
+}
+
+// Ann has won a tie with Bob, and the saver limits her until minute 5.
+pub fn room_with_capped_lamp() -> Board<Int> {
+  var board = new_room()
+  board.write("lamp", schedule, :value(30))
+  board.write("lamp", bob, :value(60))
+  board.write("lamp", ann, :value(100))
+  board.write("lamp", saver, :range(0, 70), until: minute(5))
+  expect board.decide(minute(0)).decisions["lamp"].value == 70
+  board
+}
