@@ -5,7 +5,7 @@ import ./decision { Decision, earlier }
 import ./hold { Hold }
 import ./refusal { Refusal, check_demand }
 import ./rules { is_no_later, is_valid, is_valid_target }
-import ./save { Save, SavedTarget, write_save }
+import ./save { Save, SavedTarget, read_save, write_save }
 import ./target { Target }
 
 // Targets and groups share one set of names, so a command can be addressed to either.
@@ -229,6 +229,19 @@ pub fn Board.save<V: Ordered + Copy + Owned + Json>(self) -> Text {
   var targets = Map<Text, SavedTarget<V>>()
   for name, target in @targets { targets[name] = target.saved() }
   write_save(Save { targets })
+}
+
+// Gives each target what was saved under its name. Returns the saved names that aren't targets
+// here, in the saved board's order. Call it after setting the board up.
+pub fn Board.restore<V: Ordered + Copy + Owned + Json>(edit self, text: Str) -> List<Text>
+    fails Refusal {
+  save = read_save<V>(text) else fail :unreadable_save
+  var skipped = List<Text>()
+  for name, saved in save.targets {
+    if edit @targets.get(name) is some(target) { target.restore(saved) } else { skipped.push(name) }
+  }
+
+  skipped
 }
 
 // Lets proved.stet speak of one of the targets.

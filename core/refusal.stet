@@ -9,6 +9,7 @@ pub type Refusal =
   | negative_time
   | name_taken(Text)
   | unknown_name(Text)
+  | unreadable_save
 
 pub Refusal is Shown {
   fn text(self) -> Text {
@@ -18,6 +19,7 @@ pub Refusal is Shown {
       :negative_time => "a minimum on or off time is negative"
       :name_taken(name) => "the name {name} is already taken"
       :unknown_name(name) => "nothing is named {name}"
+      :unreadable_save => "the text isn't a whole save that this board can read"
     }
   }
 }

@@ -217,6 +217,17 @@ internal fn Target.saved(self) -> SavedTarget<V> {
   SavedTarget { commands: @commands, applied: @applied, hold_ends: @hold_ends }
 }
 
+// Takes over a saved target's state, and keeps its own set-up.
+internal fn Target.restore(edit self, take saved: SavedTarget<V>) {
+  proved require is_ranked(saved.commands)
+
+  @commands = saved.commands
+  @applied = saved.applied
+
+  // Without a hold, the time is dropped, or a later restart that adds one would start it again.
+  @hold_ends = if @hold is none { none } else { saved.hold_ends }
+}
+
 // What each call makes of a copy of the target. Board's claims use these to say that it treats its
 // targets just as if they stood alone, so every claim above holds of them too.
 internal fn Target.after_write(self, command: Command<V>) -> Target<V> {

@@ -1,4 +1,6 @@
 // The text of a save.
+import crc
+import json { Json }
 import ranked { Board }
 import ./helpers { ann, minute, schedule }
 import ./room { new_room, room_with_capped_lamp, saver }
@@ -21,8 +23,130 @@ test "a save has the last decision's level, its running time, and the commands w
   expect board.save() == first_format
 }
 
+test "a stored text is read, and is saved again as it was" {
+  var board = new_room()
+  expect board.restore(first_format) == []
+  expect board.save() == first_format
+}
+
 test "the same calls give the same text" {
   expect room_with_capped_lamp().save() == room_with_capped_lamp().save()
+}
+
+test "a text that's cut short, changed or of another type is refused, and changes nothing" {
+  text = room_with_capped_lamp().save()
+  var board = new_room()
+  for at in 0..text.size {
+    expect board.restore(text[..at]) fails :unreadable_save
+    for other in List.filled_by(128, code => Char(u8(code))) + ['é', '€', '🙂'] {
+      changed = "{text[..at]}{other}{text[at + 1..]}"
+      if changed != text { expect board.restore(changed) fails :unreadable_save }
+    }
+  }
+
+  for longer in [text + "\n", " " + text, text + text] {
+    expect board.restore(longer) fails :unreadable_save
+  }
+
+  expect board.restore(lamp_at<Text>("warm").save()) fails :unreadable_save
+  expect board.save() == new_room().save()
+  expect board.restore(text) == []
+  expect board.save() == text
+}
+
+fn lamp_at<V: Ordered + Copy + Owned>(level: V) -> Board<V> {
+  var board = Board<V>.new()
+  board.add_target("lamp", level)
+  board
+}
+
+type Hundredths = Decimal(2)
+type Thousandths = Decimal(3)
+
+test "a board of another type reads a value that it can hold exactly" {
+  expect_read_as<Hundredths, Thousandths>(21.50, 21.500)
+  expect_read_as<Thousandths, Hundredths>(21.500, 21.50)
+  expect_read_as<Hundredths, F64>(21.50, 21.5)
+  expect_read_as<Int, Hundredths>(80, 80.00)
+}
+
+fn expect_read_as<A: Ordered + Copy + Owned + Json, B: Ordered + Copy + Owned + Json>(
+  saved: A,
+  expected: B,
+) {
+  var board = lamp_at(expected)
+  expect board.restore(lamp_at(saved).save()) == []
+  expect board.save() == lamp_at(expected).save()
+}
+
+test "a board of another type refuses a value that it would change" {
+  expect_unreadable<Hundredths>(0.00, lamp_at<Thousandths>(21.505).save())
+  expect_unreadable<Hundredths>(0.00, lamp_at<Text>("21.50").save())
+  expect_unreadable<Int>(0, lamp_at<Hundredths>(21.50).save())
+  expect_unreadable<Int>(0, lamp_at(F64.infinity()).save())
+  expect_unreadable<F64>(0.0, lamp_at(Int.max_value()).save())
+  expect_unreadable<F64>(0.0, lamp_at<Text>("NaN").save())
+  expect_unreadable<Bool>(false, lamp_at<Int>(1).save())
+  expect_unreadable<Text>("", lamp_at<Int>(1).save())
+}
+
+fn expect_unreadable<V: Ordered + Copy + Owned + Json>(fallback: V, text: Str) {
+  var board = lamp_at(fallback)
+  expect board.restore(text) fails :unreadable_save
+  expect board.save() == lamp_at(fallback).save()
+}
+
+fn with_header(body: Str) -> Text { "ranked/1/{body.size}/{crc.crc32(0, body).hex(8)} {body}" }
+
+fn body_of(text: Str) -> Str { text.cut(' ').1 else panic("a save has a header") }
+
+test "a text that no board would write is refused, even with the right checksum" {
+  body = body_of(first_format)
+  expect with_header(body) == first_format
+  (part, forged) = each(
+    (`[0,70]`, `[70,0]`),
+    (`[0,70]`, `["NaN",70]`),
+    (`[0,70]`, `[0,"NaN"]`),
+    (`{"value":80}`, `{"value":"NaN"}`),
+    (`{"value":0}`, `{"value":"NaN"}`),
+    (`"priority":40`, `"priority":9`),
+    (`"saver","priority":40`, `"schedule","priority":10`),
+    (`"lamp"`, `"pump"`),
+    (`"hold_ends"`, `"hold_end"`),
+    (`1970-01-01T00:10`, `+999999-01-01T00:10`),
+  )
+
+  // The pump is checked whether or not it would be skipped.
+  var board = lamp_at<F64>(0.0)
+  if each(false, true) { board.add_target("pump", 0.0) }
+  before = board.save()
+  expect board.restore(with_header(body.replace(part, forged))) fails :unreadable_save
+  expect board.save() == before
+}
+
+test "another version's save is refused" {
+  expect_unreadable<Int>(0, first_format.replace("ranked/1/", "ranked/2/"))
+}
+
+test "deeply nested JSON is refused" {
+  nest = "[".repeat(100_000) + "]".repeat(100_000)
+  expect_unreadable<Int>(0, with_header(`{"targets":{},"more":` + nest + "}"))
+}
+
+test "a spliced text with the right checksum is refused, or gives a board that works" (
+  from: u16,
+  to: u16,
+  inserted: Text,
+) {
+  body = body_of(first_format)
+  text = with_header(body[..from % body.size] + inserted + body[to % body.size..])
+  var board = new_room()
+  _ = board.restore(text) catch refusal {
+    expect refusal == :unreadable_save and board.save() == new_room().save()
+    return
+  }
+
+  expect board.decide(minute(1)).decisions.keys() == ["pump", "lamp"]
 }
 
 type Gear { number: Int }
