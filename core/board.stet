@@ -12,6 +12,8 @@ import ./target { Target }
 pub type Board<V: Ordered + Copy + Owned> {
   targets: Map<Text, Target<V>>,
   groups: Map<Text, Set<Text>>,  // Each group's targets, including those of the groups inside it.
+  // It has accepted a write, a release, a decision or a restore, which a restore would undo.
+  is_in_use: Bool = false,
 }
   claim every _, group in @groups {
     every name in group { @targets.has(name) }
@@ -121,6 +123,7 @@ pub fn Board.write(edit self, name: Str, source: Source, demand: Demand<V>, unti
 
   check_demand(demand)  // Even an empty group refuses a bad demand.
   members = @targets_of(name)
+  @is_in_use = true
   for member in members {
     invariant every other, target in @targets {
       is_done = @reaches(name, other) and not _rest.has(other)
@@ -152,6 +155,7 @@ pub fn Board.release(edit self, name: Str, source: Source) fails Refusal {
   }
 
   members = @targets_of(name)
+  @is_in_use = true
   for member in members {
     invariant every other, target in @targets {
       is_done = @reaches(name, other) and not _rest.has(other)
@@ -171,6 +175,7 @@ pub fn Board.release_everywhere(edit self, source: Source) {
       and identical(target, (old @targets)[name].after_release(source))
   }
 
+  @is_in_use = true
   for _, edit target in @targets { target.release(source) }
 }
 
@@ -194,6 +199,7 @@ pub fn Board.decide(edit self, now: Moment) -> Report<V> {
     now < next and any _, decision in result.decisions { decision.next_change == next }
   }
 
+  @is_in_use = true
   var report = Report<V> { decisions: Map(), next_change: none }
   for name, edit target in @targets {
     invariant @has_same_names(old self)
@@ -235,7 +241,9 @@ pub fn Board.save<V: Ordered + Copy + Owned + Json>(self) -> Text {
 // here, in the saved board's order. Call it after setting the board up.
 pub fn Board.restore<V: Ordered + Copy + Owned + Json>(edit self, text: Str) -> List<Text>
     fails Refusal {
+  if @is_in_use { fail :already_in_use }
   save = read_save<V>(text) else fail :unreadable_save
+  @is_in_use = true
   var skipped = List<Text>()
   for name, saved in save.targets {
     if edit @targets.get(name) is some(target) { target.restore(saved) } else { skipped.push(name) }

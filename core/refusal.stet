@@ -9,6 +9,7 @@ pub type Refusal =
   | negative_time
   | name_taken(Text)
   | unknown_name(Text)
+  | already_in_use
   | unreadable_save
 
 pub Refusal is Shown {
@@ -19,6 +20,7 @@ pub Refusal is Shown {
       :negative_time => "a minimum on or off time is negative"
       :name_taken(name) => "the name {name} is already taken"
       :unknown_name(name) => "nothing is named {name}"
+      :already_in_use => "the board is already in use"
       :unreadable_save => "the text isn't a whole save that this board can read"
     }
   }

@@ -51,7 +51,38 @@ test "a text that's cut short, changed or of another type is refused, and change
   expect board.restore(lamp_at<Text>("warm").save()) fails :unreadable_save
   expect board.save() == new_room().save()
   expect board.restore(text) == []
+  expect board.restore(text) fails :already_in_use
   expect board.save() == text
+}
+
+test "a board that's in use refuses any text, and stays as it was" {
+  var board = new_room()
+  board.add_group("empty", [])
+  match each(0..6) {
+    0 => _ = board.decide(minute(0))
+    1 => board.write("pump", ann, :value(80))
+    2 => board.write("empty", ann, :value(80))
+    3 => board.release(each("pump", "empty"), ann)
+    4 => board.release_everywhere(ann)
+    else => _ = board.restore(Board<Int>.new().save())
+  }
+
+  board.add_target("fan", 0)
+  board.add_group("fans", ["fan"])
+  before = board.save()
+  expect board.restore(room_with_capped_lamp().save()) fails :already_in_use
+  expect board.restore("") fails :already_in_use
+  expect board.save() == before
+}
+
+test "questions, saves and refused calls don't put a board in use" {
+  var board = new_room()
+  expect board.has("pump") and board.targets_of("room").size == 2
+  expect board.save() == new_room().save()
+  expect board.write("attic", ann, :value(1)) fails :unknown_name("attic")
+  expect board.write("pump", ann, :range(2, 1)) fails :empty_range
+  expect board.release("attic", ann) fails :unknown_name("attic")
+  expect board.restore(first_format) == []
 }
 
 fn lamp_at<V: Ordered + Copy + Owned>(level: V) -> Board<V> {

@@ -75,5 +75,6 @@ test "each refusal says what was wrong" {
   expect "{Refusal.negative_time}" == "a minimum on or off time is negative"
   expect "{Refusal.name_taken("hall")}" == "the name hall is already taken"
   expect "{Refusal.unknown_name("attic")}" == "nothing is named attic"
+  expect "{Refusal.already_in_use}" == "the board is already in use"
   expect "{Refusal.unreadable_save}" == "the text isn't a whole save that this board can read"
 }
