@@ -1,5 +1,6 @@
 // Compares a board with a slow model that shares none of its code. The model keeps commands in the
 // order that they came, and works from the top down by crossing out values that ranges forbid.
+import json { Json }
 import random
 import ranked { Board, Command, Decision, Demand, Hold, Source, Standing, Status }
 import ./helpers { minute }
@@ -217,19 +218,21 @@ fn Run.random_source(edit self) -> Source {
 
 fn Run.random_name(edit self) -> Text { @reach.key_at(@rng.below(@reach.size)) }
 
-fn Run.add_target(edit self, name: Str, has_hold: Bool) {
-  fallback = @random_value()
+fn Run.random_hold(edit self, has_hold: Bool) -> Hold<Int>? {
   (min_on, min_off) = (@rng.below(9) * 1m, @rng.below(9) * 1m)
-  hold = if has_hold {
-    some(Hold { off: @off, priority: @rng.below(5), min_on, min_off })
-  } else {
-    none
-  }
+  if has_hold { Hold { off: @off, priority: @rng.below(5), min_on, min_off } } else { none }
+}
 
+fn Run.add_to_board(edit self, name: Str, fallback: Int, hold: Hold<Int>?) {
   @board.add_target(name, @levels[fallback], hold.map(given => {
-    Hold { off: @levels[given.off], priority: given.priority, min_on, min_off }
+    Hold { off, priority, min_on, min_off } = given
+    Hold { off: @levels[off], priority, min_on, min_off }
   }))
+}
 
+fn Run.add_target(edit self, name: Str, has_hold: Bool) {
+  (fallback, hold) = (@random_value(), @random_hold(has_hold))
+  @add_to_board(name, fallback, hold)
   @models[name] = Model { fallback, hold, last_value: fallback }
   @reach[name] = [name]
 }
@@ -237,6 +240,33 @@ fn Run.add_target(edit self, name: Str, has_hold: Bool) {
 fn Run.add_group(edit self, name: Str, members: [Text]) {
   @board.add_group(name, members)
   @reach[name] = members.flat_map(member => @reach[member])
+}
+
+// Sets up a new board as the models say, and restores the old one's save into it.
+fn Run.restart<V: Ordered + Copy + Owned + Json>(edit self) {
+  text = @board.save()
+  @board = Board.new()
+  for name, model in copy @models { @add_to_board(name, model.fallback, model.hold) }
+  for name, members in @reach {
+    if not @models.has(name) { @board.add_group(name, members) }
+  }
+
+  expect @board.restore(text.first_bytes(@rng.below(text.size))) fails :unreadable_save
+  expect @board.restore(text) == []
+  expect @board.restore(text) fails :already_in_use
+}
+
+// Gives the models a new order, and new fallbacks and holds, for the next restart to set up.
+fn Run.change_set_up(edit self) {
+  if @rng.below(3) == 0 { @off = @random_value() }
+  var names = @models.keys()
+  @rng.shuffle(edit names)
+  @models = Map.of(names, name => (name, @models[name]))
+  for name in names {
+    (fallback, hold) = (@random_value(), @random_hold(has_hold: @rng.below(4) > 0))
+    @models[name] = Model { ..@models[name], fallback, hold }
+    if hold is none { @models[name].may_switch_at = none }
+  }
 }
 
 fn Run.write(edit self) {
@@ -312,7 +342,7 @@ test "a board of Texts agrees with the model" (seed: u32) {
   check_long_run<Text>(seed, ["", "cool", "heat", "heater", "idle"])
 }
 
-fn check_long_run<V: Ordered + Copy + Owned>(seed: u32, levels: List<V>) {
+fn check_long_run<V: Ordered + Copy + Owned + Json>(seed: u32, levels: List<V>) {
   var rng = random.new(seed)
   off = rng.below(levels.size)
   var run = Run<V> { levels, rng, off, board: Board.new() }
@@ -333,6 +363,16 @@ fn check_long_run<V: Ordered + Copy + Owned>(seed: u32, levels: List<V>) {
       1..=2 => run.release_everywhere()
       3..=7 => run.release()
       else => run.write()
+    }
+
+    // The models aren't told of a restart, unless it changes the set-up.
+    match run.rng.below(40) {
+      0..=1 => run.restart()
+      2 => {
+        run.change_set_up()
+        run.restart()
+      }
+      else => {}
     }
 
     if run.rng.below(4) > 0 { run.decide() }
