@@ -5,7 +5,7 @@ import ./decision { Decision, earlier }
 import ./hold { Hold }
 import ./refusal { Refusal, check_demand }
 import ./rules { is_no_later, is_valid, is_valid_target }
-import ./save { Save, SavedTarget, read_save, write_save }
+import ./save { Save, read_save, write_save }
 import ./target { Target }
 
 // Targets and groups share one set of names, so a command can be addressed to either.
@@ -232,8 +232,7 @@ pub fn Board.decide(edit self, now: Moment) -> Report<V> {
 // Returns every target's commands, level and running minimum time, as one line of text. Store it
 // after each decision, before applying that decision's values.
 pub fn Board.save<V: Ordered + Copy + Owned + Json>(self) -> Text {
-  var targets = Map<Text, SavedTarget<V>>()
-  for name, target in @targets { targets[name] = target.saved() }
+  targets = @targets.map((name, target) => target.saved(name))
   write_save(Save { targets })
 }
 
@@ -245,8 +244,12 @@ pub fn Board.restore<V: Ordered + Copy + Owned + Json>(edit self, text: Str) -> 
   save = read_save<V>(text) else fail :unreadable_save
   @is_in_use = true
   var skipped = List<Text>()
-  for name, saved in save.targets {
-    if edit @targets.get(name) is some(target) { target.restore(saved) } else { skipped.push(name) }
+  for saved in save.targets {
+    if edit @targets.get(saved.name) is some(target) {
+      target.restore(saved)
+    } else {
+      skipped.push(saved.name)
+    }
   }
 
   skipped

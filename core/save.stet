@@ -8,12 +8,13 @@ import ./rules { is_ranked }
 
 // Callers keep this through an update, so its fields' names, and those of the types inside it, are
 // part of the format.
-pub data Save<V: Ordered + Copy + Owned> { targets: Map<Text, SavedTarget<V>> }
+pub data Save<V: Ordered + Copy + Owned> { targets: List<SavedTarget<V>> }
 
 Save<V: Ordered + Copy + Owned + Json> is Json { is_saved = true }
 
-// The fields of a Target that aren't part of its set-up.
+// A target's name, and its fields that aren't part of its set-up.
 pub data SavedTarget<V: Ordered + Copy + Owned> {
+  name: Text,
   commands: List<Command<V>>,
   applied: Choice<V>,
   hold_ends: Moment?,
@@ -29,11 +30,7 @@ pub fn read_save<V: Ordered + Copy + Owned + Json>(text: Str) -> Save<V>? {
   body = try rest
   if header != header_for(body) { return none }
   save = try json.try_decode<Save<V>>(body)
-  if is_read_exactly(save, body) and save.targets.all((_, target) => target.is_sound()) {
-    save
-  } else {
-    none
-  }
+  if is_read_exactly(save, body) and save.is_sound() { save } else { none }
 }
 
 // The JSON reader rounds a large whole number to fit a float, takes a quoted text for a number, and
@@ -45,6 +42,16 @@ fn is_read_exactly<V: Ordered + Copy + Owned + Json>(save: Save<V>, body: Str) -
 }
 
 // Anyone can work out a checksum, so a text that has the right one may still hold anything.
+fn Save.is_sound(self) -> Bool {
+  var names = Set<Text>()
+  for target in @targets {
+    if names.has(target.name) or not target.is_sound() { return false }
+    names.add(target.name)
+  }
+
+  true
+}
+
 fn SavedTarget.is_sound(self) -> Bool {
   check_value(@applied.value) catch _ { return false }
   var sources = Set<Source>()

@@ -213,8 +213,8 @@ fn Target.accept(edit self, wanted: Choice<V>, now: Moment) {
 }
 
 // What's kept of it through a restart.
-internal fn Target.saved(self) -> SavedTarget<V> {
-  SavedTarget { commands: @commands, applied: @applied, hold_ends: @hold_ends }
+internal fn Target.saved(self, name: Str) -> SavedTarget<V> {
+  SavedTarget { name, commands: @commands, applied: @applied, hold_ends: @hold_ends }
 }
 
 // Takes over a saved target's state, and keeps its own set-up.

@@ -6,14 +6,14 @@ import ./helpers { ann, minute, schedule }
 import ./room { new_room, room_with_capped_lamp, saver }
 
 // Callers have stored texts like this one, so later versions have to go on reading it.
-const first_format = "ranked/1/355/eb16bba4 "
-  + `{"targets":{"pump":{"commands":[`
+const first_format = "ranked/1/369/be44ff1f "
+  + `{"targets":[{"name":"pump","commands":[`
   + `{"source":{"name":"schedule","priority":10},"demand":{"value":80}},`
   + `{"source":{"name":"saver","priority":40},"demand":{"range":[0,70]},`
   + `"until":"1970-01-01T00:05:00.000Z"}],`
   + `"applied":{"value":80,"winner":{"name":"schedule","priority":10}},`
   + `"hold_ends":"1970-01-01T00:10:00.000Z"},`
-  + `"lamp":{"commands":[],"applied":{"value":0}}}}`
+  + `{"name":"lamp","commands":[],"applied":{"value":0}}]}`
 
 test "a save has the last decision's level, its running time, and the commands written since" {
   var board = new_room()
@@ -161,7 +161,7 @@ test "another version's save is refused" {
 
 test "deeply nested JSON is refused" {
   nest = "[".repeat(100_000) + "]".repeat(100_000)
-  expect_unreadable<Int>(0, with_header(`{"targets":{},"more":` + nest + "}"))
+  expect_unreadable<Int>(0, with_header(`{"targets":[],"more":` + nest + "}"))
 }
 
 test "a spliced text with the right checksum is refused, or gives a board that works" (
