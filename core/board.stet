@@ -5,7 +5,7 @@ import ./decision { Decision, earlier }
 import ./hold { Hold }
 import ./refusal { Refusal, check_demand }
 import ./rules { is_no_later, is_valid, is_valid_target }
-import ./save { Save, read_save, write_save }
+import ./save { read_save, write_save }
 import ./target { Target }
 
 // Targets and groups share one set of names, so a command can be addressed to either.
@@ -232,8 +232,7 @@ pub fn Board.decide(edit self, now: Moment) -> Report<V> {
 // Returns every target's commands, level and running minimum time, as one line of text. Store it
 // after each decision, before applying that decision's values.
 pub fn Board.save<V: Ordered + Copy + Owned + Json>(self) -> Text {
-  targets = @targets.map((name, target) => target.saved(name))
-  write_save(Save { targets })
+  write_save(@targets.map((name, target) => target.saved(name)))
 }
 
 // Gives each target what was saved under its name. Returns the saved names that aren't targets
@@ -241,10 +240,10 @@ pub fn Board.save<V: Ordered + Copy + Owned + Json>(self) -> Text {
 pub fn Board.restore<V: Ordered + Copy + Owned + Json>(edit self, text: Str) -> List<Text>
     fails Refusal {
   if @is_in_use { fail :already_in_use }
-  save = read_save<V>(text) else fail :unreadable_save
+  saves = read_save<V>(text) else fail :unreadable_save
   @is_in_use = true
   var skipped = List<Text>()
-  for saved in save.targets {
+  for saved in saves {
     if edit @targets.get(saved.name) is some(target) {
       target.restore(saved)
     } else {

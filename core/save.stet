@@ -2,17 +2,17 @@
 // header, a space, and JSON.
 import crc
 import json { Json }
-import ./commands { Choice, Command, Source }
-import ./refusal { Refusal, check_demand, check_value }
-import ./rules { is_ranked }
+import ./commands { Choice, Command, Demand, Source }
+import ./refusal { check_demand, check_value }
 
-// Callers keep this through an update, so its fields' names, and those of the types inside it, are
-// part of the format.
-pub data Save<V: Ordered + Copy + Owned> { targets: List<SavedTarget<V>> }
+// Each value is held as the text of its own JSON. If this were generic, `stet add` couldn't prove
+// the JSON library's guards for an unknown type of value, and would fail.
+data Save { targets: List<SavedTarget<Text>> }
 
-Save<V: Ordered + Copy + Owned + Json> is Json { is_saved = true }
+Save is Json { is_saved = true }
 
-// A target's name, and its fields that aren't part of its set-up.
+// A target's name, and its fields that aren't part of its set-up. The names of these fields, and of
+// those inside them, are part of the format.
 pub data SavedTarget<V: Ordered + Copy + Owned> {
   name: Text,
   commands: List<Command<V>>,
@@ -20,31 +20,68 @@ pub data SavedTarget<V: Ordered + Copy + Owned> {
   hold_ends: Moment?,
 }
 
-pub fn write_save<V: Ordered + Copy + Owned + Json>(save: Save<V>) -> Text {
-  body = json.encode(save)
-  "{header_for(body)} {body}"
+pub fn write_save<V: Ordered + Copy + Owned + Json>(targets: [SavedTarget<V>]) -> Text {
+  with_header(json.encode(Save { targets: targets.map(target => write_target(target)) }))
 }
 
-pub fn read_save<V: Ordered + Copy + Owned + Json>(text: Str) -> Save<V>? {
-  (header, rest) = text.cut(' ')
-  body = try rest
-  if header != header_for(body) { return none }
-  save = try json.try_decode<Save<V>>(body)
-  if is_read_exactly(save, body) and save.is_sound() { save } else { none }
+pub fn read_save<V: Ordered + Copy + Owned + Json>(text: Str) -> List<SavedTarget<V>>? {
+  body = try body_of(text)
+  save = json.decode_saved<Save>(body) catch _ { return none }
+  var targets = List<SavedTarget<V>>()
+  for written in save.targets { targets.push(try read_target<V>(written)) }
+  if are_sound(targets) { targets } else { none }
 }
 
-// The JSON reader rounds a large whole number to fit a float, takes a quoted text for a number, and
-// skips fields that it doesn't know. Writing its answer back shows any of those.
-fn is_read_exactly<V: Ordered + Copy + Owned + Json>(save: Save<V>, body: Str) -> Bool {
-  written = json.encode(save)
-  if written == body { return true }
-  (json.normalize(written) == json.normalize(body)) catch _ { false }  // 21.5 is 21.50.
+fn write_target<V: Ordered + Copy + Owned + Json>(target: SavedTarget<V>) -> SavedTarget<Text> {
+  commands = target.commands.map(command => write_command(command))
+  applied = Choice { value: write_value(target.applied.value), winner: target.applied.winner }
+  SavedTarget { name: target.name, commands, applied, hold_ends: target.hold_ends }
+}
+
+fn read_target<V: Ordered + Copy + Owned + Json>(written: SavedTarget<Text>) -> SavedTarget<V>? {
+  var commands = List<Command<V>>()
+  for command in written.commands { commands.push(try read_command<V>(command)) }
+  value = try read_value<V>(written.applied.value)
+  applied = Choice { value, winner: written.applied.winner }
+  SavedTarget { name: written.name, commands, applied, hold_ends: written.hold_ends }
+}
+
+fn write_command<V: Ordered + Copy + Owned + Json>(command: Command<V>) -> Command<Text> {
+  demand: Demand<Text> = match command.demand {
+    :value(value) => :value(write_value(value))
+    :range(low, high) => :range(write_value(low), write_value(high))
+  }
+
+  Command { source: command.source, demand, until: command.until }
+}
+
+fn read_command<V: Ordered + Copy + Owned + Json>(written: Command<Text>) -> Command<V>? {
+  demand: Demand<V> = match written.demand {
+    :value(value) => :value(try read_value<V>(value))
+    :range(low, high) => :range(try read_value<V>(low), try read_value<V>(high))
+  }
+
+  Command { source: written.source, demand, until: written.until }
+}
+
+fn write_value<V: Ordered + Copy + Owned + Json>(value: V) -> Text { json.encode(value) }
+
+// The JSON reader rounds a large whole number to fit a float, and takes a quoted text for a number.
+// Writing its answer back shows either.
+fn read_value<V: Ordered + Copy + Owned + Json>(written: Str) -> V? {
+  value = try json.try_decode<V>(written)
+  if is_same_json(json.encode(value), written) { value } else { none }
+}
+
+// A number may be spelled in two ways, such as 21.5 and 21.50.
+fn is_same_json(a: Str, b: Str) -> Bool {
+  a == b or ((json.normalize(a) == json.normalize(b)) catch _ { false })
 }
 
 // Anyone can work out a checksum, so a text that has the right one may still hold anything.
-fn Save.is_sound(self) -> Bool {
+fn are_sound<V: Ordered + Copy + Owned>(targets: [SavedTarget<V>]) -> Bool {
   var names = Set<Text>()
-  for target in @targets {
+  for target in targets {
     if names.has(target.name) or not target.is_sound() { return false }
     names.add(target.name)
   }
@@ -63,6 +100,15 @@ fn SavedTarget.is_sound(self) -> Bool {
   }
 
   true
+}
+
+fn with_header(body: Str) -> Text { "{header_for(body)} {body}" }
+
+// What follows the header, or none if the header isn't the right one for it.
+fn body_of(text: Str) -> Str? {
+  (header, rest) = text.cut(' ')
+  body = try rest
+  if header == header_for(body) { body } else { none }
 }
 
 // The format's version, and the body's size and checksum. A CRC-32 shows any change within four

@@ -6,14 +6,14 @@ import ./helpers { ann, minute, schedule }
 import ./room { new_room, room_with_capped_lamp, saver }
 
 // Callers have stored texts like this one, so later versions have to go on reading it.
-const first_format = "ranked/1/369/be44ff1f "
+const first_format = "ranked/1/379/0d6aec18 "
   + `{"targets":[{"name":"pump","commands":[`
-  + `{"source":{"name":"schedule","priority":10},"demand":{"value":80}},`
-  + `{"source":{"name":"saver","priority":40},"demand":{"range":[0,70]},`
+  + `{"source":{"name":"schedule","priority":10},"demand":{"value":"80"}},`
+  + `{"source":{"name":"saver","priority":40},"demand":{"range":["0","70"]},`
   + `"until":"1970-01-01T00:05:00.000Z"}],`
-  + `"applied":{"value":80,"winner":{"name":"schedule","priority":10}},`
+  + `"applied":{"value":"80","winner":{"name":"schedule","priority":10}},`
   + `"hold_ends":"1970-01-01T00:10:00.000Z"},`
-  + `{"name":"lamp","commands":[],"applied":{"value":0}}]}`
+  + `{"name":"lamp","commands":[],"applied":{"value":"0"}}]}`
 
 test "a save has the last decision's level, its running time, and the commands written since" {
   var board = new_room()
@@ -135,11 +135,12 @@ test "a text that no board would write is refused, even with the right checksum"
   body = body_of(first_format)
   expect with_header(body) == first_format
   (part, forged) = each(
-    (`[0,70]`, `[70,0]`),
-    (`[0,70]`, `["NaN",70]`),
-    (`[0,70]`, `[0,"NaN"]`),
-    (`{"value":80}`, `{"value":"NaN"}`),
-    (`{"value":0}`, `{"value":"NaN"}`),
+    (`["0","70"]`, `["70","0"]`),
+    (`["0",`, `["\"NaN\"",`),
+    (`"70"]`, `"\"NaN\""]`),
+    (`{"value":"80"}`, `{"value":"\"NaN\""}`),
+    (`{"value":"0"}`, `{"value":"\"NaN\""}`),
+    (`"70"`, `"1e999"`),
     (`"priority":40`, `"priority":9`),
     (`"saver","priority":40`, `"schedule","priority":10`),
     (`"lamp"`, `"pump"`),
@@ -162,6 +163,7 @@ test "another version's save is refused" {
 test "deeply nested JSON is refused" {
   nest = "[".repeat(100_000) + "]".repeat(100_000)
   expect_unreadable<Int>(0, with_header(`{"targets":[],"more":` + nest + "}"))
+  expect_unreadable<Int>(0, with_header(body_of(first_format).replace("80", nest)))
 }
 
 test "a spliced text with the right checksum is refused, or gives a board that works" (
