@@ -1,4 +1,5 @@
 // Laws about several calls. This file is only here for its proofs, and users can't import it.
+import json { Json }
 import ./core/board { Board }
 import ./core/commands { Demand, Source, choose }
 import ./core/hold { Hold }
@@ -266,7 +267,7 @@ pub fn laws_hold_for_each_type() {
   call_each_law<Text>("")
 }
 
-fn call_each_law<V: Ordered + Copy + Owned>(value: V) {
+fn call_each_law<V: Ordered + Copy + Owned + Json>(value: V) {
   now = Moment.epoch()
   source = Source { name: "any", priority: 0 }
   var target = Target.new(value), board = Board<V>.new()
@@ -278,4 +279,5 @@ fn call_each_law<V: Ordered + Copy + Owned>(value: V) {
   _ = nothing_changes_early(edit target, now, now)
   _ = a_target_on_a_board_acts_as_if_alone(edit board, "any", value, none, [])
   _ = no_target_changes_early(edit board, "any", now, now)
+  _ = board.restore(board.save())
 }

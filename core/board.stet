@@ -5,7 +5,7 @@ import ./decision { Decision, earlier }
 import ./hold { Hold }
 import ./refusal { Refusal, check_demand }
 import ./rules { is_no_later, is_valid, is_valid_target }
-import ./save { read_save, write_save }
+import ./save { SavedTarget, read_save, write_save }
 import ./target { Target }
 
 // Targets and groups share one set of names, so a command can be addressed to either.
@@ -27,6 +27,7 @@ pub data Report<V: Ordered + Copy + Owned> {
 
 pub fn Board.new() -> Board<V> {
   claim every name: Text { not result.has(name) }
+  claim not result.is_in_use
 
   Board { targets: Map(), groups: Map() }
 }
@@ -42,6 +43,7 @@ pub fn Board.has(self, name: Str) -> Bool {
 pub fn Board.add_target(edit self, name: Str, fallback: V, hold: Hold<V>? = none) fails Refusal {
   claim succeeds == (not (old self).has(name) and is_valid_target(fallback, hold))
   claim if fails { identical(self, old self) }
+  claim @is_in_use == old @is_in_use
   claim if succeeds {
     @targets.get(name) is some(target) and target.is_new(fallback, hold)
   }
@@ -61,6 +63,7 @@ pub fn Board.add_group(edit self, name: Str, members: [Text]) fails Refusal {
   claim succeeds
     == (not (old self).has(name) and every member in members { (old self).has(member) })
   claim if fails { identical(self, old self) }
+  claim @is_in_use == old @is_in_use
 
   // It reaches just what its members do. Every target and every other group stays as it was.
   claim if succeeds {
@@ -105,7 +108,7 @@ pub fn Board.write(edit self, name: Str, source: Source, demand: Demand<V>, unti
   spec written = Command { source, demand, until }
 
   claim succeeds == (is_valid(demand) and @has(name))
-  claim if fails { identical(self, old self) }
+  claim if fails { identical(self, old self) } else { @is_in_use }
   claim @has_same_names(old self)
 
   // A member changes as it would alone, so it keeps its other sources' commands and its running
@@ -142,7 +145,7 @@ pub fn Board.write(edit self, name: Str, source: Source, demand: Demand<V>, unti
 // Withdraws a source's command, if it has one, from a target or from each in a group.
 pub fn Board.release(edit self, name: Str, source: Source) fails Refusal {
   claim succeeds == @has(name)
-  claim if fails { identical(self, old self) }
+  claim if fails { identical(self, old self) } else { @is_in_use }
   claim @has_same_names(old self)
   claim every member, target in @targets {
     before = (old @targets)[member]
@@ -169,6 +172,7 @@ pub fn Board.release(edit self, name: Str, source: Source) fails Refusal {
 
 // Withdraws all of a source's commands, as when it shuts down.
 pub fn Board.release_everywhere(edit self, source: Source) {
+  claim @is_in_use
   claim @has_same_names(old self)
   claim every name, target in @targets {
     target.commands.all(command => command.source != source)
@@ -183,6 +187,7 @@ pub fn Board.release_everywhere(edit self, source: Source) {
 // Call it after writing or releasing, and again at the report's `next_change`.
 pub fn Board.decide(edit self, now: Moment) -> Report<V> {
   claim never panics
+  claim @is_in_use
 
   // Each target is decided as it would be alone, and that decision is reported under its name.
   claim @has_same_names(old self) and result.decisions.keys() == @targets.keys()
@@ -239,11 +244,31 @@ pub fn Board.save<V: Ordered + Copy + Owned + Json>(self) -> Text {
 // here, in the saved board's order. Call it after setting the board up.
 pub fn Board.restore<V: Ordered + Copy + Owned + Json>(edit self, text: Str) -> List<Text>
     fails Refusal {
+  claim if old @is_in_use {
+    fails :already_in_use
+  } else if read_save<V>(text) is none {
+    fails :unreadable_save
+  } else {
+    succeeds
+  }
+
+  claim if fails { identical(self, old self) } else { @is_in_use }
+  claim @has_same_names(old self)
+  claim if succeeds and read_save<V>(text) is some(given) {
+    are_restored(@targets, old @targets, given)
+      and result == given.filter(one => not (old @targets).has(one.name)).map(one => one.name)
+  }
+
   if @is_in_use { fail :already_in_use }
   saves = read_save<V>(text) else fail :unreadable_save
   @is_in_use = true
   var skipped = List<Text>()
-  for saved in saves {
+  for at, saved in saves {
+    invariant @has_same_names(old self)
+    invariant are_restored(@targets, old @targets, saves[..at])
+    invariant skipped
+      == saves[..at].filter(one => not (old @targets).has(one.name)).map(one => one.name)
+
     if edit @targets.get(saved.name) is some(target) {
       target.restore(saved)
     } else {
@@ -260,6 +285,21 @@ pub spec fn Board.target(self, name: Str) -> Target<V>? { @targets.get(name) }
 // Both have the same targets' names, in the same order, and the same groups.
 spec fn Board.has_same_names(self, other: Board<V>) -> Bool {
   @targets.keys() == other.targets.keys() and identical(@groups, other.groups)
+}
+
+// Each target has what was saved under its name, or is as it was before if nothing was.
+spec fn are_restored<V: Ordered + Copy + Owned>(
+  targets: Map<Text, Target<V>>,
+  before: Map<Text, Target<V>>,
+  saves: [SavedTarget<V>],
+) -> Bool {
+  every name, target in targets {
+    before.get(name) is some(new)
+      and (identical(target, new) or any saved in saves { saved.name == name })
+      and every saved in saves {
+        if saved.name == name { target.is_restored(new, saved) }
+      }
+  }
 }
 
 // Whether a command to this name is meant for this target.

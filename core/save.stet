@@ -4,6 +4,7 @@ import crc
 import json { Json }
 import ./commands { Choice, Command, Demand, Source }
 import ./refusal { check_demand, check_value }
+import ./rules { is_ranked }
 
 // Each value is held as the text of its own JSON. If this were generic, `stet add` couldn't prove
 // the JSON library's guards for an unknown type of value, and would fail.
@@ -25,6 +26,8 @@ pub fn write_save<V: Ordered + Copy + Owned + Json>(targets: [SavedTarget<V>]) -
 }
 
 pub fn read_save<V: Ordered + Copy + Owned + Json>(text: Str) -> List<SavedTarget<V>>? {
+  claim if result is some(saves) { are_valid(saves) }
+
   body = try body_of(text)
   save = json.decode_saved<Save>(body) catch _ { return none }
   var targets = List<SavedTarget<V>>()
@@ -80,8 +83,16 @@ fn is_same_json(a: Str, b: Str) -> Bool {
 
 // Anyone can work out a checksum, so a text that has the right one may still hold anything.
 fn are_sound<V: Ordered + Copy + Owned>(targets: [SavedTarget<V>]) -> Bool {
+  claim result == are_valid(targets)
+
   var names = Set<Text>()
-  for target in targets {
+  for at, target in targets {
+    invariant every name: Text {
+      names.has(name) == any i in 0..at { targets[i].name == name }
+    }
+
+    invariant are_valid(targets[..at])
+
     if names.has(target.name) or not target.is_sound() { return false }
     names.add(target.name)
   }
@@ -90,9 +101,16 @@ fn are_sound<V: Ordered + Copy + Owned>(targets: [SavedTarget<V>]) -> Bool {
 }
 
 fn SavedTarget.is_sound(self) -> Bool {
+  claim result == @is_valid()
+
   check_value(@applied.value) catch _ { return false }
   var sources = Set<Source>()
   for at, command in @commands {
+    invariant is_ranked(@commands[..at])
+    invariant every source: Source {
+      sources.has(source) == any i in 0..at { @commands[i].source == source }
+    }
+
     check_demand(command.demand) catch _ { return false }
     if at > 0 and command.source.priority < @commands[at - 1].source.priority { return false }
     if sources.has(command.source) { return false }
@@ -114,3 +132,15 @@ fn body_of(text: Str) -> Str? {
 // The format's version, and the body's size and checksum. A CRC-32 shows any change within four
 // bytes. So one changed character always shows: in the size if it has another width, or else here.
 fn header_for(body: Str) -> Text { "ranked/1/{body.size}/{crc.crc32(0, body).hex(8)}" }
+
+// Each target is valid, and no two have the same name.
+spec fn are_valid<V: Ordered + Copy + Owned>(targets: [SavedTarget<V>]) -> Bool {
+  every i, target in targets {
+    target.is_valid() and every j in 0..i { targets[j].name != target.name }
+  }
+}
+
+// The level isn't a NaN, and the commands are as writes could have left them.
+spec fn SavedTarget.is_valid(self) -> Bool {
+  @applied.value == @applied.value and is_ranked(@commands)
+}

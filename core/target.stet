@@ -259,6 +259,16 @@ pub spec fn Target.is_new(self, fallback: V, hold: Hold<V>?) -> Bool {
   })
 }
 
+// It has the set-up that it had before, and the saved state. Only a hold keeps a time running.
+internal spec fn Target.is_restored(self, before: Target<V>, saved: SavedTarget<V>) -> Bool {
+  identical(self, Target {
+    ..before,
+    commands: saved.commands,
+    applied: saved.applied,
+    hold_ends: if before.hold is none { none } else { saved.hold_ends },
+  })
+}
+
 // Lets proved.stet say which value the target takes its device to have.
 pub spec fn Target.is_at(self, value: V) -> Bool { @applied.value == value }
 

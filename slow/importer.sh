@@ -14,8 +14,13 @@ stet add "$package" home/ranked >/dev/null
 rm -f src/main.tests
 cat >src/main.stet <<'END'
 import home/ranked { Board, Hold, Source }
+import json { Json }
 
 type Celsius = Decimal(2)
+
+// This can't be saved.
+type Gear { number: Int }
+Gear is Ordered
 
 fn call_everything<V: Ordered + Copy + Owned>(off: V, on: V) {
   ann = Source { name: "Ann", priority: 30 }
@@ -28,10 +33,20 @@ fn call_everything<V: Ordered + Copy + Owned>(off: V, on: V) {
   board.release_everywhere(ann)
 }
 
+fn restart<V: Ordered + Copy + Owned + Json>(off: V) {
+  var board = Board<V>.new()
+  board.add_target("fan", off)
+  Console.print("{board.restore(board.save())}")
+}
+
 fn main() {
   call_everything<Celsius>(0.00, 21.50)
   call_everything<F64>(0.0, 21.5)
   call_everything<(F64, Int)>((0.0, 0), (21.5, 1))
+  call_everything(Gear { number: 0 }, Gear { number: 1 })
+  restart<Celsius>(0.00)
+  restart<F64>(0.0)
+  restart<(F64, Int)>((0.0, 0))
 }
 END
 stet prove
