@@ -6,6 +6,7 @@ import ./core/hold { Hold }
 import ./core/rules {
   has_expired, is_excluded, is_inside_ranges, is_named, is_range_end, is_toward_off,
 }
+import ./core/save { is_exact, means_value, write_value }
 import ./core/target { Target }
 
 // Anything that a caller can do to a target. The moments needn't be in order.
@@ -256,6 +257,32 @@ pub fn no_target_changes_early<V: Ordered + Copy + Owned>(
   decision == was
 }
 
+// This isn't true of every type that has JSON, so it's proved here, for the types below.
+proof fn values_read_back<V: Ordered + Copy + Owned + Json>() {
+  claim is_exact<V>()
+
+  prove every value: V {
+    if write_value(value) returns written { means_value(written, value) }
+  } by {
+    value_reads_back(value)
+  }
+}
+
+proof fn value_reads_back<V: Ordered + Copy + Owned + Json>(value: V) {
+  claim if write_value(value) returns written { means_value(written, value) }
+}
+
+// A board that isn't in use accepts any board's save, whatever their set-ups are.
+pub fn every_save_is_accepted<V: Ordered + Copy + Owned + Json>(
+  saved: Board<V>,
+  edit board: Board<V>,
+) {
+  claim succeeds == (old board).is_unused()
+
+  proof values_read_back<V>()
+  _ = board.restore(saved.save())
+}
+
 type Celsius = Decimal(2)
 
 // Generic code is only proved for the types that it's called with. F64 isn't here, since the claims
@@ -279,5 +306,7 @@ fn call_each_law<V: Ordered + Copy + Owned + Json>(value: V) {
   _ = nothing_changes_early(edit target, now, now)
   _ = a_target_on_a_board_acts_as_if_alone(edit board, "any", value, none, [])
   _ = no_target_changes_early(edit board, "any", now, now)
-  _ = board.restore(board.save())
+
+  var restored = Board<V>.new()
+  every_save_is_accepted(board, edit restored)
 }

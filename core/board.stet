@@ -5,7 +5,7 @@ import ./decision { Decision, earlier }
 import ./hold { Hold }
 import ./refusal { Refusal, check_demand }
 import ./rules { is_no_later, is_valid, is_valid_target }
-import ./save { SavedTarget, read_save, write_save }
+import ./save { SavedTarget, is_exact, read_save, write_save }
 import ./target { Target }
 
 // Targets and groups share one set of names, so a command can be addressed to either.
@@ -237,6 +237,14 @@ pub fn Board.decide(edit self, now: Moment) -> Report<V> {
 // Returns every target's commands, level and running minimum time, as one line of text. Store it
 // after each decision, before applying that decision's values.
 pub fn Board.save<V: Ordered + Copy + Owned + Json>(self) -> Text {
+  claim if is_exact<V>() {
+    read_save<V>(result) is some(saves)
+      and saves.map(saved => saved.name) == @targets.keys()
+      and every name, target in @targets {
+        any saved in saves { saved.name == name and target.is_saved_as(saved) }
+      }
+  }
+
   write_save(@targets.map((name, target) => target.saved(name)))
 }
 
@@ -281,6 +289,9 @@ pub fn Board.restore<V: Ordered + Copy + Owned + Json>(edit self, text: Str) -> 
 
 // Lets proved.stet speak of one of the targets.
 pub spec fn Board.target(self, name: Str) -> Target<V>? { @targets.get(name) }
+
+// Lets proved.stet say that it's not too late to restore.
+pub spec fn Board.is_unused(self) -> Bool { not @is_in_use }
 
 // Both have the same targets' names, in the same order, and the same groups.
 spec fn Board.has_same_names(self, other: Board<V>) -> Bool {

@@ -22,6 +22,10 @@ pub data SavedTarget<V: Ordered + Copy + Owned> {
 }
 
 pub fn write_save<V: Ordered + Copy + Owned + Json>(targets: [SavedTarget<V>]) -> Text {
+  claim if is_exact<V>() and are_valid(targets) {
+    read_save<V>(result) is some(saves) and identical(saves[..], targets)
+  }
+
   with_header(json.encode(Save { targets: targets.map(target => write_target(target)) }))
 }
 
@@ -30,18 +34,46 @@ pub fn read_save<V: Ordered + Copy + Owned + Json>(text: Str) -> List<SavedTarge
 
   body = try body_of(text)
   save = json.decode_saved<Save>(body) catch _ { return none }
-  var targets = List<SavedTarget<V>>()
-  for written in save.targets { targets.push(try read_target<V>(written)) }
+  targets = try read_targets<V>(save.targets)
   if are_sound(targets) { targets } else { none }
 }
 
+fn read_targets<V: Ordered + Copy + Owned + Json>(
+  written: [SavedTarget<Text>],
+) -> List<SavedTarget<V>>? {
+  claim every meant: List<SavedTarget<V>> {
+    if meant.size == written.size and every i, one in written { means_target(one, meant[i]) } {
+      identical(result, some(meant))
+    }
+  }
+
+  var targets = List<SavedTarget<V>>()
+  for at, target in written {
+    invariant targets.size == at and every i in 0..at {
+      every meant: SavedTarget<V> {
+        if means_target(written[i], meant) { identical(targets[i], meant) }
+      }
+    }
+
+    targets.push(try read_target<V>(target))
+  }
+
+  targets
+}
+
 fn write_target<V: Ordered + Copy + Owned + Json>(target: SavedTarget<V>) -> SavedTarget<Text> {
+  claim if is_exact<V>() { means_target(result, target) }
+
   commands = target.commands.map(command => write_command(command))
   applied = Choice { value: write_value(target.applied.value), winner: target.applied.winner }
   SavedTarget { name: target.name, commands, applied, hold_ends: target.hold_ends }
 }
 
 fn read_target<V: Ordered + Copy + Owned + Json>(written: SavedTarget<Text>) -> SavedTarget<V>? {
+  claim every meant: SavedTarget<V> {
+    if means_target(written, meant) { identical(result, some(meant)) }
+  }
+
   var commands = List<Command<V>>()
   for command in written.commands { commands.push(try read_command<V>(command)) }
   value = try read_value<V>(written.applied.value)
@@ -50,6 +82,8 @@ fn read_target<V: Ordered + Copy + Owned + Json>(written: SavedTarget<Text>) -> 
 }
 
 fn write_command<V: Ordered + Copy + Owned + Json>(command: Command<V>) -> Command<Text> {
+  claim if is_exact<V>() { means_command(result, command) }
+
   demand: Demand<Text> = match command.demand {
     :value(value) => :value(write_value(value))
     :range(low, high) => :range(write_value(low), write_value(high))
@@ -59,6 +93,10 @@ fn write_command<V: Ordered + Copy + Owned + Json>(command: Command<V>) -> Comma
 }
 
 fn read_command<V: Ordered + Copy + Owned + Json>(written: Command<Text>) -> Command<V>? {
+  claim every meant: Command<V> {
+    if means_command(written, meant) { identical(result, some(meant)) }
+  }
+
   demand: Demand<V> = match written.demand {
     :value(value) => :value(try read_value<V>(value))
     :range(low, high) => :range(try read_value<V>(low), try read_value<V>(high))
@@ -67,7 +105,7 @@ fn read_command<V: Ordered + Copy + Owned + Json>(written: Command<Text>) -> Com
   Command { source: written.source, demand, until: written.until }
 }
 
-fn write_value<V: Ordered + Copy + Owned + Json>(value: V) -> Text { json.encode(value) }
+pub fn write_value<V: Ordered + Copy + Owned + Json>(value: V) -> Text { json.encode(value) }
 
 // The JSON reader rounds a large whole number to fit a float, and takes a quoted text for a number.
 // Writing its answer back shows either.
@@ -120,7 +158,11 @@ fn SavedTarget.is_sound(self) -> Bool {
   true
 }
 
-fn with_header(body: Str) -> Text { "{header_for(body)} {body}" }
+fn with_header(body: Str) -> Text {
+  claim body_of(result) == body
+
+  "{header_for(body)} {body}"
+}
 
 // What follows the header, or none if the header isn't the right one for it.
 fn body_of(text: Str) -> Str? {
@@ -131,7 +173,45 @@ fn body_of(text: Str) -> Str? {
 
 // The format's version, and the body's size and checksum. A CRC-32 shows any change within four
 // bytes. So one changed character always shows: in the size if it has another width, or else here.
-fn header_for(body: Str) -> Text { "ranked/1/{body.size}/{crc.crc32(0, body).hex(8)}" }
+fn header_for(body: Str) -> Text {
+  claim not result.has(' ')
+
+  "ranked/1/{body.size}/{crc.crc32(0, body).hex(8)}"
+}
+
+// Every value of this type reads back as it was, and none is a NaN.
+pub spec fn is_exact<V: Ordered + Copy + Owned + Json>() -> Bool {
+  every value: V {
+    value == value and if write_value(value) returns written { means_value(written, value) }
+  }
+}
+
+pub spec fn means_value<V: Ordered + Copy + Owned + Json>(written: Str, value: V) -> Bool {
+  if read_value<V>(written) returns answer { identical(answer, some(value)) }
+}
+
+spec fn means_command<V: Ordered + Copy + Owned + Json>(
+  written: Command<Text>,
+  command: Command<V>,
+) -> Bool {
+  written.source == command.source and written.until == command.until and match command.demand {
+    :value(value) => written.demand is :value(text) and means_value(text, value)
+    :range(low, high) =>
+      written.demand is :range(from, to) and means_value(from, low) and means_value(to, high)
+  }
+}
+
+spec fn means_target<V: Ordered + Copy + Owned + Json>(
+  written: SavedTarget<Text>,
+  target: SavedTarget<V>,
+) -> Bool {
+  written.name == target.name
+    and written.hold_ends == target.hold_ends
+    and written.applied.winner == target.applied.winner
+    and means_value(written.applied.value, target.applied.value)
+    and written.commands.size == target.commands.size
+    and every i, command in target.commands { means_command(written.commands[i], command) }
+}
 
 // Each target is valid, and no two have the same name.
 spec fn are_valid<V: Ordered + Copy + Owned>(targets: [SavedTarget<V>]) -> Bool {

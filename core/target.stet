@@ -269,6 +269,10 @@ internal spec fn Target.is_restored(self, before: Target<V>, saved: SavedTarget<
   })
 }
 
+internal spec fn Target.is_saved_as(self, saved: SavedTarget<V>) -> Bool {
+  identical((saved.commands, saved.applied, saved.hold_ends), (@commands, @applied, @hold_ends))
+}
+
 // Lets proved.stet say which value the target takes its device to have.
 pub spec fn Target.is_at(self, value: V) -> Bool { @applied.value == value }
 
