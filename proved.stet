@@ -1,6 +1,6 @@
 // Laws about several calls. This file is only here for its proofs, and users can't import it.
 import json { Json }
-import ./core/board { Board }
+import ./core/board { Board, Report }
 import ./core/commands { Demand, Source, choose }
 import ./core/hold { Hold }
 import ./core/rules {
@@ -283,6 +283,50 @@ pub fn every_save_is_accepted<V: Ordered + Copy + Owned + Json>(
   _ = board.restore(saved.save())
 }
 
+// A target with the same name, fallback and hold is identical to the saved one after a restore. So
+// with the same set-up, no later write, release or decision can tell the two boards apart.
+pub fn a_restart_loses_nothing<V: Ordered + Copy + Owned + Json>(
+  saved: Board<V>,
+  edit board: Board<V>,
+  name: Str,
+) {
+  claim if succeeds and saved.target(name) is some(was) and (old board).target(name) is some(new) {
+    if identical((new.fallback, new.hold), (was.fallback, was.hold)) {
+      identical(board.target(name), some(was))
+    }
+  }
+
+  proof values_read_back<V>()
+  _ = board.restore(saved.save())
+}
+
+// Whatever else has changed, a target that still has a hold keeps its running time. Before that's
+// up, only a command above the new hold switches it from its saved level.
+pub fn a_restart_keeps_a_running_time<V: Ordered + Copy + Owned + Json>(
+  saved: Board<V>,
+  edit board: Board<V>,
+  name: Str,
+  level: V,
+  end: Moment,
+  now: Moment,
+) -> Report<V> {
+  claim if succeeds
+      and now < end
+      and saved.target(name) is some(was)
+      and was.is_running(level, end) {
+    if board.target(name) is some(target) and target.hold is some(hold) {
+      was_off = level == hold.off
+      is_kept =
+        (result.decisions[name].value == hold.off) == was_off and target.is_keeping(was_off, end)
+      is_kept or any command in target.commands { command.source.priority > hold.priority }
+    }
+  }
+
+  proof values_read_back<V>()
+  _ = board.restore(saved.save())
+  board.decide(now)
+}
+
 type Celsius = Decimal(2)
 
 // Generic code is only proved for the types that it's called with. F64 isn't here, since the claims
@@ -308,5 +352,7 @@ fn call_each_law<V: Ordered + Copy + Owned + Json>(value: V) {
   _ = no_target_changes_early(edit board, "any", now, now)
 
   var restored = Board<V>.new()
+  a_restart_loses_nothing(board, edit restored, "any")
+  _ = a_restart_keeps_a_running_time(board, edit restored, "any", value, now, now)
   every_save_is_accepted(board, edit restored)
 }

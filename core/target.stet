@@ -22,6 +22,7 @@ pub type Target<V: Ordered + Copy + Owned> {
   hold_ends: Moment? = none,
 }
   claim is_ranked(@commands)
+  claim if @hold is none { @hold_ends is none }
 
 // The fallback is the value when nobody commands one. The target starts there, with no hold
 // running.
@@ -279,4 +280,9 @@ pub spec fn Target.is_at(self, value: V) -> Bool { @applied.value == value }
 // Lets proved.stet say whether the target is off, and until when it has to stay as it is.
 pub spec fn Target.is_keeping(self, is_off: Bool, until: Moment?) -> Bool {
   @hold is some(hold) and (@applied.value == hold.off) == is_off and @hold_ends == until
+}
+
+// Lets proved.stet say that the target is at this level, with a minimum time that runs until `end`.
+pub spec fn Target.is_running(self, level: V, end: Moment) -> Bool {
+  @is_at(level) and @hold_ends == end
 }
