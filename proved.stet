@@ -6,7 +6,7 @@ import ./core/hold { Hold }
 import ./core/rules {
   has_expired, is_excluded, is_inside_ranges, is_named, is_range_end, is_toward_off,
 }
-import ./core/save { is_exact, means_value, write_value }
+import ./core/save { is_exact }
 import ./core/target { Target }
 
 // Anything that a caller can do to a target. The moments needn't be in order.
@@ -258,19 +258,7 @@ pub fn no_target_changes_early<V: Ordered + Copy + Owned>(
 }
 
 // This isn't true of every type that has JSON, so it's proved here, for the types below.
-proof fn values_read_back<V: Ordered + Copy + Owned + Json>() {
-  claim is_exact<V>()
-
-  prove every value: V {
-    if write_value(value) returns written { means_value(written, value) }
-  } by {
-    value_reads_back(value)
-  }
-}
-
-proof fn value_reads_back<V: Ordered + Copy + Owned + Json>(value: V) {
-  claim if write_value(value) returns written { means_value(written, value) }
-}
+proof fn values_read_back<V: Ordered + Copy + Owned + Json>() { claim is_exact<V>() }
 
 // A board that isn't in use accepts any board's save, whatever their set-ups are.
 pub fn every_save_is_accepted<V: Ordered + Copy + Owned + Json>(

@@ -105,7 +105,7 @@ fn read_command<V: Ordered + Copy + Owned + Json>(written: Command<Text>) -> Com
   Command { source: written.source, demand, until: written.until }
 }
 
-pub fn write_value<V: Ordered + Copy + Owned + Json>(value: V) -> Text { json.encode(value) }
+fn write_value<V: Ordered + Copy + Owned + Json>(value: V) -> Text { json.encode(value) }
 
 // The JSON reader rounds a large whole number to fit a float, and takes a quoted text for a number.
 // Writing its answer back shows either.
@@ -186,7 +186,7 @@ pub spec fn is_exact<V: Ordered + Copy + Owned + Json>() -> Bool {
   }
 }
 
-pub spec fn means_value<V: Ordered + Copy + Owned + Json>(written: Str, value: V) -> Bool {
+spec fn means_value<V: Ordered + Copy + Owned + Json>(written: Str, value: V) -> Bool {
   if read_value<V>(written) returns answer { identical(answer, some(value)) }
 }
 
