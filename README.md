@@ -53,6 +53,8 @@ A `Board<V>` holds values of one ordered type, such as Int, Bool, F64 or a Decim
 | `release(name, source)` | Withdraws that source's command from a target or a group. |
 | `release_everywhere(source)` | Withdraws all of its commands. |
 | `decide(now)` | Returns a `Decision` for every target, and the earliest `next_change`. |
+| `save()` | Returns every target's state as one line of text, and changes nothing. |
+| `restore(text)` | Gives a board that's just been set up the state in a save, and returns the names that it skipped. |
 | `has(name)`, `targets_of(name)` | Say whether a name is in use, and which targets it reaches. |
 
 A `Decision` has the `value`, the `winner`, its own `next_change`, and `held_until` if a switch is waiting. Its `standings` list each command, from the best down, as `:obeyed`, `:overridden(by)`, `:limited(by)` or `:waiting`.
@@ -60,6 +62,50 @@ A `Decision` has the `value`, the `winner`, its own `next_change`, and `held_unt
 A call fails with a `Refusal`, and changes nothing, if it's given an unknown or taken name, a backward range, a NaN or a negative minimum time.
 
 `decide` visits every command, which took 0.15 s for 100,000 targets with 16 each. To decide one target at a time, or mix value types, keep a `Target<V>.new(fallback, hold)` for each. It has `write`, `release` and `decide`, without the name.
+
+## Restarting
+Set the board up as usual, and restore the last save before you write, release or decide. Neither `save` nor `restore` takes a time or decides anything.
+
+```stet
+import home/ranked { Board, Hold, Source }
+import io
+
+const schedule = Source { name: "schedule", priority: 10 }
+
+fn main() {
+  var board = Board<Int>.new()
+  board.add_target("pump", fallback: 0, hold: Hold { off: 0, priority: 50, min_off: 10m })
+  if io.exists("board.save") {
+    skipped = board.restore(io.read_text("board.save"))
+    for name in skipped { Log.line("{name} is no longer a target") }
+  }
+
+  wanted = if Env.args() is ["on"] { 80 } else { 0 }
+  board.write("pump", schedule, :value(wanted))
+  report = board.decide(Clock.now())
+  io.save("board.save", board.save())  // This has to come before the pump is told.
+  Console.print("pump: {report.decisions["pump"].value}")
+}
+```
+Run with `on`, `off` and then `on` again, that prints 80, 0 and 0, since the pump is still resting. If your package.stet has `limits`, they need `may edit board.save`.
+
+**Save after every `decide`, and store the text before you apply its values.** Then no switch reaches your equipment that a restart could forget. Save after a write or a release too, if you won't be deciding at once. Store the text exactly, with no line break added.
+
+A save has each target's commands, with their expiries and their order, the level that its last decision gave and whose that is, and the end of any running minimum time. Restoring gives those to the target of the same name. The new board's fallbacks, holds, groups and order of targets stand.
+- A target that isn't in the save stays new, even if it has joined a group that was commanded.
+- A saved name that's now unused, or is a group's, is skipped. Those are returned in the saved board's order.
+- The equipment is taken to be at the saved level, so deciding on that level again isn't a switch. For a target that was never decided, that's the fallback that it had.
+- A running minimum time keeps its saved end, and new times count from the next switch. A hold's new priority or off value applies at once. A target that has lost its hold never waits, and one that has gained a hold has no time running.
+- The first decision drops what expired while the program was down, and ends any minimum time that's up.
+
+A restore that's refused changes nothing. If both of these apply, it fails with the first.
+
+| `Refusal` | When |
+|-|-|
+| `:already_in_use` | The board has accepted a write, a release of either kind, a decision or a restore. |
+| `:unreadable_save` | The text is empty, cut short or changed, or its values can't be read as this board's type. |
+
+Int, Bool, Text, Decimal and F64 boards can be saved, and so can one of any other type that has `Json`. Other boards have every call but these two. A board of 100,000 targets with 16 commands each makes 185 MB of text, which took 0.8 s to save and as long to restore. A program that saves a board has to run `stet accept` before its next release.
 
 ## How a value is picked
 1. The value with the largest priority wins. In a tie, the latest write does.
@@ -72,6 +118,9 @@ So **a held pump may run under the low end of a standing range** that has lost t
 ## Limits
 - **Going straight into reverse isn't a switch,** since every value but `off` counts as on. Any source that wins can take a motor from 80 to -80 during its minimum on time, with no time off between.
 - **A hold goes by the clock that you pass to `decide`.** A clock that's set back lengthens a running hold by as much, and one that's set forward shortens it or ends it.
+- **An old save knows nothing of later calls.** Restoring it loses the writes and switches since, with their minimum times, and brings back commands that have been released.
+- **A board can't know if equipment moved while the program was down.** It takes a pump to be at its saved level, even if the pump lost power, or the program stopped between saving a switch and applying it.
+- **A save's checksum shows damage, and not forgery.** Anyone who can write to where you keep it can give any command.
 
 ## What's proved
 These are proved for Int, Bool, Text and `Decimal(2)` values, for all commands and moments.
@@ -93,11 +142,19 @@ Of a board:
 - Through any run of calls, each target gives the same decisions as a lone one that got just the calls that reach it. No target or group is lost.
 - A new group reaches just the targets that its members do, and that never changes. A write or a release reaches each of those and no others, and `release_everywhere` reaches every target.
 - A report has each target's own decision, in the order that they were added. Its `next_change` is the earliest of theirs, and no decision changes before then unless you write or release.
-- A call is refused just if it's given an unknown or taken name, a backward range or a negative minimum time, and it then changes nothing.
+- Apart from `restore`, a call is refused just if it's given an unknown or taken name, a backward range or a negative minimum time, and it then changes nothing.
+
+Of a restart:
+- A board that isn't in use accepts any save of its own type. One that is in use refuses every text as `:already_in_use`, and just the calls listed above put it in use. A refused restore changes nothing.
+- A target with the same name, fallback and hold is identical to the saved one after a restore. So with the same set-up, later calls start from just the state that they would have.
+- Whatever the set-up, each target gets the commands and level that were saved under its name, and the running time if it has a hold. Nothing else about any target or group changes, and the skipped names are just the saved ones that aren't targets, in order.
+- If a target still has a hold, a first decision before the saved end neither switches it nor moves that end, unless a command above the new hold stands.
+- No text, however it was made, brings in a backward range, commands out of order or two from one source. So what's proved of deciding holds after any restore.
 
 ## What's only tested
-Boards of those four types and of F64 are run against an independent model, through every call that changes a board and with the clock set back. That and the examples are all that check:
-- Everything about F64 values, including that a NaN is refused. For a type that isn't proved, `decide` checks on every call that a limited command has a range to blame. Other types aren't run, except to see that a NaN inside a tuple or a list is refused.
-- Which `Refusal` a call fails with, and the text that a refusal or a decision prints.
+Boards of those four types and of F64 are run against an independent model, through every call that changes a board, with the clock set back, and with restarts that may change the set-up. That and the examples are all that check:
+- Everything about F64 values, including that a NaN is refused. For a type that isn't proved, `decide` checks on every call that a limited command has a range to blame. Other types aren't run, except to see that a NaN inside a tuple or a list is refused, and that a board works if its values can't be saved.
+- That a save is refused if it's cut short, has a character changed or has values that don't fit the board's type, and that Stet's JSON reader doesn't panic on it.
+- Which `Refusal` a call other than `restore` fails with, and the text that a refusal or a decision prints.
 
 A program that imports the package proves a few of its claims again, for its own type of value. After you change a claim, run `slow/importer.sh` to check that it still can.
