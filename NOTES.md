@@ -15,10 +15,13 @@ None.
 9. A command that has expired or been released never moves my equipment again.
 10. While a switch is waiting, my equipment's level only ever moves toward off.
 11. While a switch is waiting, the level is inside every range set above the hold.
-12. With the same set-up, a restored board answers all later writes, releases and decisions just as the saved one would have.
+12. With the same set-up, a restored board answers all later writes, releases, extensions and decisions just as the saved one would have.
 13. A restart never cuts short a running minimum time on a target that still has a hold.
 14. A refused restore changes nothing.
 15. No text that I restore crashes my program, or brings in a command that a write would refuse.
+16. Extending changes no other source's command, and nobody's place in a tie.
+17. Extending never makes a command end sooner.
+18. A refused extension changes nothing.
 
 ## Other rules
 - A hold wins over a range that isn't above it. The range still limits the held value if it's above that value's source or the present winner, but never takes it to off, through off or further from off.
@@ -33,6 +36,8 @@ None.
 - A source has one command on a target, so its value replaces its range. One that's written already expired still replaces the last.
 - The same name at two priorities is two sources.
 - Releasing a command that isn't there does nothing.
+- To an extension, a command that has expired by its present moment is no command, even if no decision has dropped it yet (rule 2). It gets no more time, and its target isn't returned.
+- An extension drops nothing. If it finds a command expired, and the clock is set back before any decision does, that command stands until its old expiry.
 - Both ends of a range are allowed. Of two conflicting ranges at one priority, the later wins.
 - A switch that breaks a hold starts the next minimum time as any other does.
 - A hold can keep a value after its command has expired or been released. The command itself is gone.
@@ -41,7 +46,7 @@ None.
 - A range at or below the winner's priority is obeyed if the value happens to be in it, and is otherwise overridden. It's never blamed.
 - Of several ranges that rule a command out, the best one that ends at the picked value is blamed, or else the best of all. The picked value is the one before any hold.
 - A group may be empty.
-- A write or a release that's accepted puts a board in use even if it changes no command, as with an empty group. One that's refused doesn't.
+- A write, a release or an extension that's accepted puts a board in use even if it changes no command, as with an empty group. One that's refused doesn't.
 - A target that's added after a restore is new, even if its name was skipped. A later save has nothing of what was skipped.
 - A target that's restored without a hold drops its running minimum time for good, even if the next restart gives the hold back.
 - After a restart with a new off value, that value says what a switch is. A pump that's resting at 0 may go straight to 80 if off is now 5, since both count as on.
