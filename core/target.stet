@@ -65,6 +65,17 @@ pub fn Target.release(edit self, source: Source) {
   @commands.retain(command => command.source != source)
 }
 
+// Makes a source's command last for at least `length` from now, and keeps its place in a tie.
+// Returns whether the source has a command that hasn't expired, even if its expiry didn't move.
+pub fn Target.extend(edit self, source: Source, now: Moment, length: Duration) -> Bool {
+  edit command = @commands.first_where(one => one.source == source) else return false
+
+  // An expired command is kept until the next decision, and mustn't come back.
+  if not command.stands_at(now) { return false }
+  if command.until is some(expiry) { command.until = max(expiry, now + length) }
+  true
+}
+
 // Returns the effective value at this moment, which the caller is expected to apply. A target only
 // switches here, so its minimum times count from when the caller could first have acted.
 pub fn Target.decide(edit self, now: Moment) -> Decision<V> {
