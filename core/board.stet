@@ -12,7 +12,8 @@ import ./target { Target }
 pub type Board<V: Ordered + Copy + Owned> {
   targets: Map<Text, Target<V>>,
   groups: Map<Text, Set<Text>>,  // Each group's targets, including those of the groups inside it.
-  // It has accepted a write, a release, a decision or a restore, which a restore would undo.
+  // It has accepted a write, a release, an extension, a decision or a restore, which a restore
+  // would undo.
   is_in_use: Bool = false,
 }
   claim every _, group in @groups {
@@ -181,6 +182,25 @@ pub fn Board.release_everywhere(edit self, source: Source) {
 
   @is_in_use = true
   for _, edit target in @targets { target.release(source) }
+}
+
+// Makes a source's command last for at least `length` from now, on a target or on each in a group.
+// Returns those where it has a command that hasn't expired, even if its expiry didn't move.
+pub fn Board.extend(
+  edit self,
+  name: Str,
+  source: Source,
+  now: Moment,
+  length: Duration,
+) -> Set<Text> fails Refusal {
+  members = @targets_of(name)
+  @is_in_use = true
+  var commanded = Set<Text>()
+  for member in members {
+    if @targets[member].extend(source, now, length) { commanded.add(member) }
+  }
+
+  commanded
 }
 
 // Returns every target's effective value at this moment, which the caller is expected to apply.

@@ -1,22 +1,13 @@
 // What a board does after it has been restored.
 import json { Json }
-import ranked { Board, Decision, Hold, Source }
+import ranked { Board, Hold, Source }
 import ./helpers { ann, bob, minute, schedule, statuses }
-import ./room { new_room, room_with_capped_lamp, safety, saver, ten_minutes }
+import ./room { decide, expect_pump, new_room, room_with_capped_lamp, safety, saver, ten_minutes }
 
 fn restart(edit board: Board<Int>, pump_hold: Hold<Int>? = ten_minutes) {
   text = board.save()
   board = new_room(pump_hold)
   expect board.restore(text) == []
-}
-
-fn decide(edit board: Board<Int>, name: Str, minutes: Int) -> Decision<Int> {
-  board.decide(minute(minutes)).decisions[name]
-}
-
-fn expect_pump(edit board: Board<Int>, at: Int, value: Int, held_until: Int? = none) {
-  pump = decide(edit board, "pump", at)
-  expect (pump.value, pump.held_until) == (value, held_until.map(minute))
 }
 
 test "an override and a resting time both outlast a restart" {

@@ -1,5 +1,5 @@
-// The set-up that the tests of saving and restoring share.
-import ranked { Board, Hold, Source }
+// The set-up and helpers that the tests of saving, restoring and extending share.
+import ranked { Board, Decision, Hold, Source }
 import ./helpers { ann, bob, minute, schedule }
 
 pub const saver = Source { name: "saver", priority: 40 }
@@ -24,4 +24,13 @@ pub fn room_with_capped_lamp() -> Board<Int> {
   board.write("lamp", saver, :range(0, 70), until: minute(5))
   expect board.decide(minute(0)).decisions["lamp"].value == 70
   board
+}
+
+pub fn decide(edit board: Board<Int>, name: Str, minutes: Int) -> Decision<Int> {
+  board.decide(minute(minutes)).decisions[name]
+}
+
+pub fn expect_pump(edit board: Board<Int>, at: Int, value: Int, held_until: Int? = none) {
+  pump = decide(edit board, "pump", at)
+  expect (pump.value, pump.held_until) == (value, held_until.map(minute))
 }
