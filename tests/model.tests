@@ -21,6 +21,18 @@ fn Model.release(edit self, source: Source) {
   @newest_first.retain(command => command.source != source)
 }
 
+fn Model.extend(edit self, source: Source, now: Moment, length: Duration) -> Bool {
+  for edit command in @newest_first {
+    if command.source != source { continue }
+    end = command.until else return true
+    time_left = end - now
+    if 0s < time_left < length { command.until = now + length }
+    return time_left > 0s
+  }
+
+  false
+}
+
 fn Model.best_first(self) -> List<Command<Int>> {
   @newest_first.sorted_by(command => -command.source.priority)
 }
@@ -292,6 +304,18 @@ fn Run.release_everywhere(edit self) {
   for _, edit model in @models { model.release(source) }
 }
 
+// The moment may be well after the last decision, or before it.
+fn Run.extend(edit self) {
+  (name, source) = (@random_name(), @random_source())
+  (now, length) = (@now + (@rng.below(6) - 1) * 1m, (@rng.below(12) - 2) * 1m)
+  var expected = Set<Text>()
+  for member in @reach[name] {
+    if @models[member].extend(source, now, length) { expected.add(member) }
+  }
+
+  expect @board.extend(name, source, now, length) == expected
+}
+
 // The models aren't told of these, so any change that one makes shows at the next decision.
 fn Run.make_refused_calls(edit self) {
   (name, source) = (@random_name(), @random_source())
@@ -300,6 +324,7 @@ fn Run.make_refused_calls(edit self) {
   expect @board.write(name, source, :range(high, low)) fails :empty_range
   expect @board.write("new", source, :value(low)) fails :unknown_name("new")
   expect @board.release("new", source) fails :unknown_name("new")
+  expect @board.extend("new", source, @now, 1h) fails :unknown_name("new")
   expect @board.add_target(name, low) fails :name_taken(name)
   expect @board.add_target("new", low, bad_hold) fails :negative_time
   expect @board.add_group(name, []) fails :name_taken(name)
@@ -364,6 +389,8 @@ fn check_long_run<V: Ordered + Copy + Owned + Json>(seed: u32, levels: List<V>) 
       3..=7 => run.release()
       else => run.write()
     }
+
+    if run.rng.below(3) == 0 { run.extend() }
 
     // The models aren't told of a restart, unless it changes the set-up.
     match run.rng.below(40) {
