@@ -28,6 +28,7 @@ fn call_everything<V: Ordered + Copy + Owned>(off: V, on: V) {
   board.add_target("fan", off, Hold { off, priority: 50, min_on: 5m })
   board.add_group("all", ["fan"])
   board.write("all", ann, :value(on))
+  Console.print("{board.extend("all", ann, Clock.now(), 10m).size}")
   Console.print("{board.decide(Clock.now()).decisions.size}")
   board.release("all", ann)
   board.release_everywhere(ann)
