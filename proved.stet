@@ -13,6 +13,7 @@ import ./core/target { Target }
 pub type Call<V: Ordered + Copy + Owned> =
   | write(Source, Demand<V>, Moment?)
   | release(Source)
+  | extend(Source, Moment, Duration)
   | decide(Moment)
 
 // Once a source's command has been seen to expire, that source has no say until it writes again.
@@ -35,6 +36,7 @@ pub fn expiry_is_final<V: Ordered + Copy + Owned>(
         target.write(source, demand, until) catch _ {}
       }
       :release(source) => target.release(source)
+      :extend(source, moment, length) => _ = target.extend(source, moment, length)
       :decide(moment) => _ = target.decide(moment)
     }
   }
@@ -57,6 +59,7 @@ pub fn minimum_times_are_kept<V: Ordered + Copy + Owned>(
     match call {
       :write(source, demand, until) => target.write(source, demand, until) catch _ {}
       :release(source) => target.release(source)
+      :extend(source, moment, length) => _ = target.extend(source, moment, length)
       :decide(now) => {
         is_off = target.decide(now).value == hold.off
         if is_off != was_off {
@@ -95,6 +98,7 @@ pub fn only_standing_commands_move_a_level<V: Ordered + Copy + Owned>(
     match call {
       :write(source, demand, until) => target.write(source, demand, until) catch _ {}
       :release(source) => target.release(source)
+      :extend(source, moment, length) => _ = target.extend(source, moment, length)
       :decide(now) => {
         spec standing = target.commands.filter(command => not has_expired(command, now))
         decision = target.decide(now)
@@ -131,6 +135,7 @@ pub fn a_held_level_only_moves_toward_off<V: Ordered + Copy + Owned>(
     match call {
       :write(source, demand, until) => target.write(source, demand, until) catch _ {}
       :release(source) => target.release(source)
+      :extend(source, moment, length) => _ = target.extend(source, moment, length)
       :decide(now) => {
         spec standing = target.commands.filter(command => not has_expired(command, now))
         decision = target.decide(now)
@@ -177,6 +182,7 @@ pub type BoardCall<V: Ordered + Copy + Owned> =
   | write(Text, Source, Demand<V>, Moment?)
   | release(Text, Source)
   | release_everywhere(Source)
+  | extend(Text, Source, Moment, Duration)
   | decide(Moment)
 
 // Whatever else is on a board or is done to it, a target there gives the same decisions as a lone
@@ -215,6 +221,11 @@ pub fn a_target_on_a_board_acts_as_if_alone<V: Ordered + Copy + Owned>(
       :release_everywhere(source) => {
         alone.release(source)
         board.release_everywhere(source)
+      }
+      :extend(address, source, now, length) => {
+        has_command = is_sent_to(board, address, name) and alone.extend(source, now, length)
+        is_returned = board.extend(address, source, now, length).has(name) catch _ { false }
+        if is_returned != has_command { return false }
       }
       :decide(now) => if board.decide(now).decisions.get(name) != alone.decide(now) { return false }
     }

@@ -193,10 +193,37 @@ pub fn Board.extend(
   now: Moment,
   length: Duration,
 ) -> Set<Text> fails Refusal {
+  claim succeeds == @has(name)
+  claim if fails { identical(self, old self) } else { @is_in_use }
+  claim @has_same_names(old self)
+
+  // A member changes as it would alone, and just those that would answer yes are returned.
+  claim if succeeds {
+    (every member in result { @reaches(name, member) }) and every member, target in @targets {
+      before = (old @targets)[member]
+      if @reaches(name, member) {
+        identical((target, result.has(member)), before.after_extend(source, now, length))
+      } else {
+        identical(target, before)
+      }
+    }
+  }
+
   members = @targets_of(name)
   @is_in_use = true
   var commanded = Set<Text>()
   for member in members {
+    invariant every other in commanded { @reaches(name, other) and not _rest.has(other) }
+    invariant every other, target in @targets {
+      is_done = @reaches(name, other) and not _rest.has(other)
+      (old @targets).get(other) is some(before)
+        and if is_done {
+          identical((target, commanded.has(other)), before.after_extend(source, now, length))
+        } else {
+          identical(target, before)
+        }
+    }
+
     if @targets[member].extend(source, now, length) { commanded.add(member) }
   }
 

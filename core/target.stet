@@ -68,6 +68,23 @@ pub fn Target.release(edit self, source: Source) {
 // Makes a source's command last for at least `length` from now, and keeps its place in a tie.
 // Returns whether the source has a command that hasn't expired, even if its expiry didn't move.
 pub fn Target.extend(edit self, source: Source, now: Moment, length: Duration) -> Bool {
+  claim result
+    == any before in old @commands { before.source == source and not has_expired(before, now) }
+  claim identical(self, Target { ..old self, commands: @commands })
+
+  // Every command keeps its place and what it asks for, and none ends sooner.
+  claim @commands.size == (old @commands).size
+  claim every at, before in old @commands {
+    identical(@commands[at], Command { ..before, until: @commands[at].until })
+      and is_no_later(before.until, @commands[at].until)
+  }
+
+  // An expiry moves just if it's this source's, and is yet to come but sooner than the new one.
+  claim every at, before in old @commands {
+    is_due = before.source == source and before.until is some(end) and now < end < now + length
+    @commands[at].until == if is_due { some(now + length) } else { before.until }
+  }
+
   edit command = @commands.first_where(one => one.source == source) else return false
 
   // An expired command is kept until the next decision, and mustn't come back.
@@ -252,6 +269,17 @@ internal fn Target.after_release(self, source: Source) -> Target<V> {
   var target = copy self
   target.release(source)
   target
+}
+
+internal fn Target.after_extend(
+  self,
+  source: Source,
+  now: Moment,
+  length: Duration,
+) -> (Target<V>, Bool) {
+  var target = copy self
+  has_command = target.extend(source, now, length)
+  (target, has_command)
 }
 
 internal fn Target.after_decide(self, now: Moment) -> (Target<V>, Decision<V>) {
