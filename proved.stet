@@ -1,10 +1,10 @@
 // Laws about several calls. This file is only here for its proofs, and users can't import it.
 import json { Json }
 import ./core/board { Board, Report }
-import ./core/commands { Demand, Source, choose }
+import ./core/commands { Command, Demand, Source, choose }
 import ./core/hold { Hold }
 import ./core/rules {
-  has_expired, is_excluded, is_inside_ranges, is_named, is_range_end, is_toward_off,
+  has_expired, is_excluded, is_inside_ranges, is_named, is_range_end, is_toward_off, is_winner,
 }
 import ./core/save { is_exact }
 import ./core/target { Target }
@@ -40,6 +40,39 @@ pub fn expiry_is_final<V: Ordered + Copy + Owned>(
       :decide(moment) => _ = target.decide(moment)
     }
   }
+}
+
+// Asking for more time takes the target from nobody, and brings back no expired command: a decision
+// at that moment has the winner that it would have had anyway, and no other sources.
+pub fn more_time_gives_no_new_say<V: Ordered + Copy + Owned>(
+  edit target: Target<V>,
+  source: Source,
+  now: Moment,
+  length: Duration,
+) -> Bool {
+  claim result
+
+  var left_alone = copy target
+  _ = target.extend(source, now, length)
+  proof same_winner(target.commands, left_alone.commands, now)
+  if target.decide(now).winner != left_alone.decide(now).winner { return false }
+  target.commands.all(command => left_alone.commands.any(other => other.source == command.source))
+}
+
+// The winner doesn't depend on how long a standing command has left.
+proof fn same_winner<V: Ordered + Copy + Owned>(a: [Command<V>], b: [Command<V>], now: Moment) {
+  require a.size == b.size and every at, command in a {
+    command.source == b[at].source
+      and command.demand == b[at].demand
+      and has_expired(command, now) == has_expired(b[at], now)
+  }
+
+  claim every winner: Source? {
+    is_winner(a.filter(command => not has_expired(command, now)), winner)
+      == is_winner(b.filter(command => not has_expired(command, now)), winner)
+  }
+
+  if a.size > 0 { same_winner(a[..a.size - 1], b[..b.size - 1], now) }
 }
 
 // Looking only at the values that are returned, no two switches are closer than the minimum time,
@@ -343,6 +376,7 @@ fn call_each_law<V: Ordered + Copy + Owned + Json>(value: V) {
   var target = Target.new(value), board = Board<V>.new()
   target.write(source, :value(value), until: now)
   expiry_is_final(edit target, source, now, [])
+  _ = more_time_gives_no_new_say(edit target, source, now, 0s)
   _ = minimum_times_are_kept(value, Hold { off: value, priority: 0 }, [])
   _ = only_standing_commands_move_a_level(value, none, [])
   _ = a_held_level_only_moves_toward_off(value, Hold { off: value, priority: 0 }, [])
