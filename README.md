@@ -52,6 +52,7 @@ A `Board<V>` holds values of one ordered type, such as Int, Bool, F64 or a Decim
 | `write(name, source, demand, until)` | Writes `:value(v)` or `:range(low, high)` to a target or a group, in place of that source's last command there. The expiry is optional. |
 | `release(name, source)` | Withdraws that source's command from a target or a group. |
 | `release_everywhere(source)` | Withdraws all of its commands. |
+| `extend(name, source, now, length)` | Makes that source's command on a target or a group last for at least `length` from `now`. Returns the Set of the targets reached where it has a command that hasn't expired. |
 | `decide(now)` | Returns a `Decision` for every target, and the earliest `next_change`. |
 | `save()` | Returns every target's state as one line of text, and changes nothing. |
 | `restore(text)` | Gives a board that's just been set up the state in a save, and returns the names that it skipped. |
@@ -61,10 +62,23 @@ A `Decision` has the `value`, the `winner`, its own `next_change`, and `held_unt
 
 A call fails with a `Refusal`, and changes nothing, if it's given an unknown or taken name, a backward range, a NaN or a negative minimum time.
 
-`decide` visits every command, which took 0.15 s for 100,000 targets with 16 each. To decide one target at a time, or mix value types, keep a `Target<V>.new(fallback, hold)` for each. It has `write`, `release` and `decide`, without the name.
+`decide` visits every command, which took 0.15 s for 100,000 targets with 16 each. To decide one target at a time, or mix value types, keep a `Target<V>.new(fallback, hold)` for each. It has `write`, `release`, `extend` and `decide`, without the name. Its `extend` returns true or false.
+
+## Giving a command more time
+`extend` moves the expiry of a value or a range, whether or not it's obeyed. The command keeps what it asks for, and its place in a tie, which a new write would win. It's never shortened: one that was going to last longer keeps its expiry, one with no expiry still has none, and a length of zero or less moves nothing. Those targets are all returned.
+
+**A command that has expired by `now` can't be extended,** even if you haven't decided since. Its target is left alone and isn't returned, like one where the source has no command. You can write afresh to those:
+
+```stet
+extended = board.extend("kitchen", ann, now, 10m)
+for name in board.targets_of("kitchen").difference(extended) {
+  board.write(name, ann, :value(100), until: now + 10m)
+}
+```
+An extension decides nothing, and leaves levels and running minimum times alone. The next decision shows the new expiry, and so does a save.
 
 ## Restarting
-Set the board up as usual, and restore the last save before you write, release or decide. Neither `save` nor `restore` takes a time or decides anything.
+Set the board up as usual, and restore the last save before you write, release, extend or decide. Neither `save` nor `restore` takes a time or decides anything.
 
 ```stet
 import home/ranked { Board, Hold, Source }
@@ -89,7 +103,7 @@ fn main() {
 ```
 Run with `on`, `off` and then `on` again, that prints 80, 0 and 0, since the pump is still resting. If your package.stet has `limits`, they need `may edit board.save`.
 
-**Save after every `decide`, and store the text before you apply its values.** Then no switch reaches your equipment that a restart could forget. Save after a write or a release too, if you won't be deciding at once. Store the text exactly, with no line break added.
+**Save after every `decide`, and store the text before you apply its values.** Then no switch reaches your equipment that a restart could forget. Save after a write, a release or an extension too, if you won't be deciding at once. Store the text exactly, with no line break added.
 
 A save has each target's commands, with their expiries and their order, the level that its last decision gave and whose that is, and the end of any running minimum time. Restoring gives those to the target of the same name. The new board's fallbacks, holds, groups and order of targets stand.
 - A target that isn't in the save stays new, even if it has joined a group that was commanded.
@@ -102,7 +116,7 @@ A restore that's refused changes nothing. If both of these apply, it fails with 
 
 | `Refusal` | When |
 |-|-|
-| `:already_in_use` | The board has accepted a write, a release of either kind, a decision or a restore. |
+| `:already_in_use` | The board has accepted a write, a release of either kind, an extension, a decision or a restore. |
 | `:unreadable_save` | The text is empty, cut short or changed, or its values can't be read as this board's type. |
 
 Int, Bool, Text, Decimal and F64 boards can be saved, and so can one of any other type that has `Json`. Other boards have every call but these two. A board of 100,000 targets with 16 commands each makes 185 MB of text, which took 0.8 s to save and as long to restore. A program that saves a board has to run `stet accept` before its next release.
@@ -118,7 +132,7 @@ So **a held pump may run under the low end of a standing range** that has lost t
 ## Limits
 - **Going straight into reverse isn't a switch,** since every value but `off` counts as on. Any source that wins can take a motor from 80 to -80 during its minimum on time, with no time off between.
 - **A hold goes by the clock that you pass to `decide`.** A clock that's set back lengthens a running hold by as much, and one that's set forward shortens it or ends it.
-- **An old save knows nothing of later calls.** Restoring it loses the writes and switches since, with their minimum times, and brings back commands that have been released.
+- **An old save knows nothing of later calls.** Restoring it loses the writes, extensions and switches since, with their minimum times, and brings back commands that have been released.
 - **A board can't know if equipment moved while the program was down.** It takes a pump to be at its saved level, even if the pump lost power, or the program stopped between saving a switch and applying it.
 - **A save's checksum shows damage, and not forgery.** Anyone who can write to where you keep it can give any command.
 
@@ -128,6 +142,8 @@ These are proved for Int, Bool, Text and `Decimal(2)` values, for all commands a
 Of a target, whether it's on a board or alone:
 - The winner is the best value that hasn't expired or been released. Unless a hold is keeping the target as it is, it gets that value, moved no further than a range above the winner makes it go. A write or a release leaves other sources' commands and a running hold alone.
 - Once `decide` has seen a command expire, it never comes back, even if the clock is set back.
+- An extension moves an expiry to `now + length` just if it's that source's, and is after `now` but sooner than that. Nothing else changes, so no command ends sooner or loses its place in a tie. It answers yes just if the source has a command that hasn't expired.
+- A decision at the moment of an extension has the winner that it would have had without it, and no expired command is brought back.
 - A target doesn't switch again until the clock has reached the end of its minimum time, unless a command above the hold leaves it no room to carry on. For one that's off, that's a command that doesn't allow off. For one that's on, it's a command that allows no value on the same side of off. A hold only delays a switch, and never outlasts its time or keeps out a command above it.
 - With no switch waiting, the value is inside every range above the winner, unless a better range conflicts with that one. It's then no further outside than the better one's nearest end.
 - While a switch is waiting, the value only ever moves toward off, and it's inside every range above the hold.
@@ -135,13 +151,13 @@ Of a target, whether it's on a board or alone:
 - While a switch is waiting, the value only differs from the last decision's if a standing range rules that one out, and it's then at the end of a standing range.
 - A value only ever moves to the fallback, to what a standing command asks for, or to the end of a standing range. So it never moves to a level that only an expired or released command asked for.
 - The standings list each standing command once, from the best down, with the one status that's true of it. An overridden command names the winner. A limited one names a better range, above the winner, that allows nothing that it asks for. Of several, that's the one that [NOTES.md](NOTES.md) says.
-- `next_change` is the first expiry or the end of a wait, and is always in the future. With no write or release, the decision stays the same until then.
+- `next_change` is the first expiry or the end of a wait, and is always in the future. With no write, release or extension, the decision stays the same until then.
 - `decide` never panics.
 
 Of a board:
 - Through any run of calls, each target gives the same decisions as a lone one that got just the calls that reach it. No target or group is lost.
-- A new group reaches just the targets that its members do, and that never changes. A write or a release reaches each of those and no others, and `release_everywhere` reaches every target.
-- A report has each target's own decision, in the order that they were added. Its `next_change` is the earliest of theirs, and no decision changes before then unless you write or release.
+- A new group reaches just the targets that its members do, and that never changes. A write, a release or an extension reaches each of those and no others, and `release_everywhere` reaches every target. An extension returns just the ones that would answer yes alone.
+- A report has each target's own decision, in the order that they were added. Its `next_change` is the earliest of theirs, and no decision changes before then unless you write, release or extend.
 - Apart from `restore`, a call is refused just if it's given an unknown or taken name, a backward range or a negative minimum time, and it then changes nothing.
 
 Of a restart:
