@@ -137,40 +137,52 @@ So **a held pump may run under the low end of a standing range** that has lost t
 - **A save's checksum shows damage, and not forgery.** Anyone who can write to where you keep it can give any command.
 
 ## What's proved
-These are proved for Int, Bool, Text and `Decimal(2)` values, for all commands and moments.
+These are proved for Int, Bool, Text and `Decimal(2)` values, for all commands and moments. A *switch* is a move to or from the hold's `off` value, so going into reverse isn't one. Times go by the clock that you pass in. What's said of a target holds on a board or alone.
 
-Of a target, whether it's on a board or alone:
-- The winner is the best value that hasn't expired or been released. Unless a hold is keeping the target as it is, it gets that value, moved no further than a range above the winner makes it go. A write or a release leaves other sources' commands and a running hold alone.
-- Once `decide` has seen a command expire, it never comes back, even if the clock is set back.
-- An extension moves an expiry to `now + length` just if it's that source's, and is after `now` but sooner than that. Nothing else changes, so no command ends sooner or loses its place in a tie. It answers yes just if the source has a command that hasn't expired.
-- A decision at the moment of an extension has the winner that it would have had without it, and no expired command is brought back.
-- A target doesn't switch again until the clock has reached the end of its minimum time, unless a command above the hold leaves it no room to carry on. For one that's off, that's a command that doesn't allow off. For one that's on, it's a command that allows no value on the same side of off. A hold only delays a switch, and never outlasts its time or keeps out a command above it.
-- With no switch waiting, the value is inside every range above the winner, unless a better range conflicts with that one. It's then no further outside than the better one's nearest end.
-- While a switch is waiting, the value only ever moves toward off, and it's inside every range above the hold.
-- While a switch is waiting, the last decision's value is limited by the ranges above the hold, above that value's source or above the present winner. They move it no further than they must, and of two that conflict the better one wins. If that gives a value nearer to off, the target takes it, and otherwise it stays where it is. A range that isn't above the hold is left out if it would switch the target, or take it through off.
-- While a switch is waiting, the value only differs from the last decision's if a standing range rules that one out, and it's then at the end of a standing range.
+Of picking a value:
+- The winner is the best value that hasn't expired or been released. With no switch waiting, the target gets that value, moved no further than a range above the winner makes it go.
+- With no switch waiting, the value is inside every range above the winner. Where two of those don't overlap, the better one wins, and the value stays as near to the other as it allows.
 - A value only ever moves to the fallback, to what a standing command asks for, or to the end of a standing range. So it never moves to a level that only an expired or released command asked for.
-- The standings list each standing command once, from the best down, with the one status that's true of it. An overridden command names the winner. A limited one names a better range, above the winner, that allows nothing that it asks for. Of several, that's the one that [NOTES.md](NOTES.md) says.
+- A write or a release leaves other sources' commands and a running minimum time alone.
+- Once `decide` has seen a command expire, it never comes back, even if the clock is set back. That doesn't cover restoring a save from before that decision.
+- The standings list each standing command once, from the best down, with its true status. An overridden command names the winner. A limited one names a better range, above the winner, that allows nothing that it asks for. [NOTES.md](NOTES.md) says which, if there are several.
 - `next_change` is the first expiry or the end of a wait, and is always in the future. With no write, release or extension, the decision stays the same until then.
 - `decide` never panics.
 
+Of minimum times:
+- A target doesn't switch before its minimum time is up, unless a command above the hold forces it to. To force it on, the command has to rule out off. To force it off, the command has to rule out every level in the direction that it's running.
+- A hold only delays a switch. It never outlasts its time, or keeps out a command above it.
+
+While a switch is waiting:
+- The value only ever moves toward off, and it's inside every range above the hold.
+- It only moves if a standing range rules out the last decision's value, and then it goes to the end of a standing range.
+- A range that isn't above the hold limits it too, if the range is above the present winner or the source of the held value. Such a range is ignored if it would switch the target, or take it through off.
+- The ranges move it no further than they must, and of two that conflict the better one wins. If they'd take it further from off, it stays where it is.
+
+Of an extension:
+- It moves that source's expiry to `now + length`, if the command hasn't expired by `now` and was going to end sooner. Nothing else changes, so no command is shortened or loses its place in a tie.
+- It answers yes just if the source has a command that hasn't expired by `now`.
+- A decision at that moment has the winner that it would have had without the extension, and no expired command is brought back.
+
 Of a board:
-- Through any run of calls, each target gives the same decisions as a lone one that got just the calls that reach it. No target or group is lost.
+- Through any run of calls other than `restore`, each target gives the same decisions as a lone one that got just the calls that reach it. No target or group is lost.
 - A new group reaches just the targets that its members do, and that never changes. A write, a release or an extension reaches each of those and no others, and `release_everywhere` reaches every target. An extension returns just the ones that would answer yes alone.
 - A report has each target's own decision, in the order that they were added. Its `next_change` is the earliest of theirs, and no decision changes before then unless you write, release or extend.
 - Apart from `restore`, a call is refused just if it's given an unknown or taken name, a backward range or a negative minimum time, and it then changes nothing.
 
 Of a restart:
-- A board that isn't in use accepts any save of its own type. One that is in use refuses every text as `:already_in_use`, and just the calls listed above put it in use. A refused restore changes nothing.
+- A board that isn't in use accepts any save that this version of the package made from a board of the same type.
+- A board that's in use refuses every text as `:already_in_use`, and just the calls listed under [Restarting](#restarting) put it in use. A refused restore changes nothing.
 - A target with the same name, fallback and hold is identical to the saved one after a restore. So with the same set-up, later calls start from just the state that they would have.
-- Whatever the set-up, each target gets the commands and level that were saved under its name, and the running time if it has a hold. Nothing else about any target or group changes, and the skipped names are just the saved ones that aren't targets, in order.
-- If a target still has a hold, a first decision before the saved end neither switches it nor moves that end, unless a command above the new hold stands.
+- Whatever the set-up, each target gets the commands and level that were saved under its name, and the running minimum time if it has a hold. Nothing else about any target or group changes. The skipped names are just the saved ones that aren't targets, in order.
+- If a target still has a hold and its saved minimum time isn't up, the first decision neither switches it nor changes that time, unless a command above the new hold stands. The new hold's `off` says what a switch is, so **changing `off` can let a resting pump start at once.**
 - No text, however it was made, brings in a backward range, commands out of order or two from one source. So what's proved of deciding holds after any restore.
 
 ## What's only tested
 Boards of those four types and of F64 are run against an independent model, through every call that changes a board, with the clock set back, and with restarts that may change the set-up. That and the examples are all that check:
 - Everything about F64 values, including that a NaN is refused. For a type that isn't proved, `decide` checks on every call that a limited command has a range to blame. Other types aren't run, except to see that a NaN inside a tuple or a list is refused, and that a board works if its values can't be saved.
 - That a save is refused if it's cut short, has a character changed or has values that don't fit the board's type, and that Stet's JSON reader doesn't panic on it.
+- That a save from an earlier version of the package, or from a board of another type whose values fit, is read.
 - Which `Refusal` a call other than `restore` fails with, and the text that a refusal or a decision prints.
 
 A program that imports the package proves a few of its claims again, for its own type of value. After you change a claim, run `slow/importer.sh` to check that it still can.
