@@ -1,0 +1,33 @@
+#!/bin/sh
+# The README's "Restarting" example is released by the steps that it gives, and keeps a pump resting.
+. "$(dirname "$0")/support/app.sh"
+
+readme_block Restarting stet >src/main.stet
+grant=$(sed -n 's/.*`\(may edit [^`]*\)`.*/\1/p' "$package/README.md")
+awk -v grant="  $grant" '{ print } /^limits / { print grant }' package.stet >granted
+mv granted package.stet
+stet accept
+stet release
+
+enter_empty_folder() { cd "$(mktemp -d "$folder/run.XXXXXX")"; }
+
+expect_level() {
+  printed=$("$program" "$1")
+  expect_same "$printed" "pump: $2"
+}
+
+enter_empty_folder
+expect_level on 80
+expect_level off 0
+expect_level on 0
+
+# A save that's cut short or emptied stops a run, and is left as it was.
+mv board.save whole
+for size in $(($(wc -c <whole) - 1)) 40 0; do
+  head -c "$size" whole >damaged
+  cp damaged board.save
+  if "$program" on >printed 2>error; then fail "a save of $size bytes was accepted"; fi
+  expect_same "$(cat printed)" ""
+  grep -q "isn't a whole save" error
+  cmp damaged board.save
+done
