@@ -271,6 +271,18 @@ fn is_sent_to<V: Ordered + Copy + Owned>(board: Board<V>, address: Str, name: St
   board.targets_of(address).has(name) catch _ { false }
 }
 
+// A command finds every target that its name reaches.
+pub fn commands_never_panic<V: Ordered + Copy + Owned>(edit board: Board<V>, call: BoardCall<V>) {
+  claim never panics
+
+  match call {
+    :write(name, source, demand, until) => board.write(name, source, demand, until) catch _ {}
+    :release(name, source) => board.release(name, source) catch _ {}
+    :extend(name, source, now, length) => _ = board.extend(name, source, now, length) catch _ {}
+    else => {}
+  }
+}
+
 // A caller who sleeps until a report's next change misses nothing, on any target.
 pub fn no_target_changes_early<V: Ordered + Copy + Owned>(
   edit board: Board<V>,
@@ -382,6 +394,7 @@ fn call_each_law<V: Ordered + Copy + Owned + Json>(value: V) {
   _ = a_held_level_only_moves_toward_off(value, Hold { off: value, priority: 0 }, [])
   _ = nothing_changes_early(edit target, now, now)
   _ = a_target_on_a_board_acts_as_if_alone(edit board, "any", value, none, [])
+  commands_never_panic(edit board, :release("any", source))
   _ = no_target_changes_early(edit board, "any", now, now)
 
   var restored = Board<V>.new()

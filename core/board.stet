@@ -102,6 +102,12 @@ pub fn Board.targets_of(self, name: Str) -> Set<Text> fails Refusal {
   @groups.get(name) else fail :unknown_name(name)
 }
 
+// One of the targets that `targets_of` gave. proved.stet shows that it's always there. A plain
+// index would stop an importer's release, which doesn't use claims to prove the package's guards.
+fn Board.member(self, name: Str) -> edit Target<V> {
+  @targets.get(name) else panic("a group holds only targets")
+}
+
 // Writes a source's command to a target, or to each in a group, in place of any that it had there.
 // It expires at `until`, if that's given.
 pub fn Board.write(edit self, name: Str, source: Source, demand: Demand<V>, until: Moment? = none)
@@ -139,7 +145,7 @@ pub fn Board.write(edit self, name: Str, source: Source, demand: Demand<V>, unti
         }
     }
 
-    @targets[member].write(source, demand, until)
+    @member(member).write(source, demand, until)
   }
 }
 
@@ -167,7 +173,7 @@ pub fn Board.release(edit self, name: Str, source: Source) fails Refusal {
         and identical(target, if is_done { before.after_release(source) } else { before })
     }
 
-    @targets[member].release(source)
+    @member(member).release(source)
   }
 }
 
@@ -224,7 +230,7 @@ pub fn Board.extend(
         }
     }
 
-    if @targets[member].extend(source, now, length) { commanded.add(member) }
+    if @member(member).extend(source, now, length) { commanded.add(member) }
   }
 
   commanded
