@@ -1,7 +1,7 @@
 // The text of a save.
 import crc
 import json { Json }
-import ranked { Board }
+import ranked { Board, Demand }
 import ./helpers { ann, minute, schedule }
 import ./room { new_room, room_with_capped_lamp, saver }
 
@@ -154,6 +154,47 @@ test "a text that no board would write is refused, even with the right checksum"
   before = board.save()
   expect board.restore(with_header(body.replace(part, forged))) fails :unreadable_save
   expect board.save() == before
+}
+
+data Color { hue: u8, level: F64 }
+Color is Ordered
+Color is Json
+
+// The parts before the NaN put each range's ends in order, so only the NaN is wrong with it.
+test "a NaN inside a value is refused, in a write and in a save" {
+  nan = 0.0 / 0.0
+  expect_nan_refused<(Int, F64)>((0, 0.0), (1, 0.5), (1, nan), (2, 0.0))
+  expect_nan_refused<(F64, F64)>((0.0, 0.0), (1.0, 0.5), (1.0, nan), (2.0, 0.0))
+  expect_nan_refused<(Bool, F64)>((false, 0.0), (false, 0.5), (false, nan), (true, 0.0))
+  expect_nan_refused<[F64; 3]>([0.0; 3], [1.0, 1.0, 0.5], [1.0, 1.0, nan], [2.0; 3])
+  expect_nan_refused<List<F64>>([], [1.0, 0.5], [1.0, nan], [2.0])
+  expect_nan_refused(
+    Color { hue: 0, level: 0.0 },
+    Color { hue: 1, level: 0.5 },
+    Color { hue: 1, level: nan },
+    Color { hue: 2, level: 0.0 },
+  )
+}
+
+// `spoiled` is `middle` with a NaN in place of its 0.5.
+fn expect_nan_refused<V: Ordered + Copy + Owned + Json>(low: V, middle: V, spoiled: V, high: V) {
+  demands: List<Demand<V>> = [:value(spoiled), :range(low, spoiled), :range(spoiled, high)]
+  var lamp = lamp_at(low)
+  for demand in demands { expect lamp.write("lamp", ann, demand) fails :not_a_number }
+
+  var saves: List<Text> = [lamp_at(middle).save()]
+  sound: List<Demand<V>> = [:value(middle), :range(low, middle), :range(middle, high)]
+  for demand in sound {
+    var board = lamp_at(low)
+    board.write("lamp", ann, demand)
+    saves.push(board.save())
+  }
+
+  for text in saves {
+    var board = lamp_at(low)
+    expect board.restore(with_header(body_of(text).replace("0.5", `\"Infinity\"`))) == []
+    expect_unreadable(low, with_header(body_of(text).replace("0.5", `\"NaN\"`)))
+  }
 }
 
 test "another version's save is refused" {
