@@ -10,6 +10,11 @@ import json { Json }
 const ann = Source { name: "Ann", priority: 30 }
 
 type Celsius = Decimal(2)
+type Fraction = F64 where 0.0 <= it <= 1.0
+
+data Band { low: F32, high: F32 } where low <= high
+Band is Ordered
+Band is Json
 
 // This can't be saved.
 type Gear { number: Int }
@@ -58,10 +63,24 @@ fn main() {
   use_saved<Celsius>(0.00, 21.50)
   use_saved<F64>(0.0, 21.5)
   use_saved<(F64, Int)>((0.0, 0), (21.5, 1))
+  use_saved<(Int, F64)>((0, 0.0), (1, 21.5))
+  use_saved<i128>(0, 80)
+  use_saved<Fraction>(0.0, 0.5)
+  use_saved<[F64; 64]>([0.0; 64], [0.5; 64])
+  use_saved<List<(Text, List<F64>)>>([], [("warm", [21.5])])
+  use_saved(Box.of(0.0), Box.of(21.5))
+  use_saved(Band { low: 0.0, high: 0.0 }, Band { low: 0.0, high: 0.5 })
+  use_unsaved<Duration>(0s, 5m)
   use_unsaved(Gear { number: 0 }, Gear { number: 1 })
 }
 END
 stet accept
 stet prove
+
+# No list of types is complete. But if the package leaves an importer nothing to prove, no type can
+# fail a proof.
+stet prove --json >proved.json
+grep -q '"all_claims":\[\]' proved.json || fail "an importer has to prove some of the package's claims"
+
 stet release
 "$program"
