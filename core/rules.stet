@@ -13,10 +13,11 @@ pub spec fn is_ranked<V: Ordered + Copy + Owned>(commands: [Command<V>]) -> Bool
   }
 }
 
+// It has no NaN, and isn't backward. An order alone doesn't rule a NaN out, as (0, NaN) < (1, 0.0).
 pub spec fn is_valid<V: Ordered + Copy + Owned>(demand: Demand<V>) -> Bool {
   match demand {
     :value(value) => value == value
-    :range(low, high) => low <= high
+    :range(low, high) => low == low and high == high and low <= high
   }
 }
 
