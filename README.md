@@ -137,7 +137,7 @@ So **a held pump may run under the low end of a standing range** that has lost t
 - **A save's checksum shows damage, and not forgery.** Anyone who can write to where you keep it can give any command.
 
 ## What's proved
-These are proved for Int, Bool, Text and `Decimal(2)` values, for all commands and moments. A *switch* is a move to or from the hold's `off` value, so going into reverse isn't one. Times go by the clock that you pass in. What's said of a target holds on a board or alone.
+These are proved for Int, Bool, Text and `Decimal(2)` values, for all commands and moments. A *switch* is a move to or from the hold's `off` value, so going into reverse isn't one. Times go by the clock that you pass in. What's said of a target holds on a board or alone. The claims are about a target or a board that `is_sound()`, and it's proved that a new one is and that every call keeps it so. A proof of your own that uses them has to carry that fact too.
 
 Of picking a value:
 - The winner is the best value that hasn't expired or been released. With no switch waiting, the target gets that value, moved no further than a range above the winner makes it go.
@@ -185,4 +185,4 @@ Boards of those four types and of F64 are run against an independent model, thro
 - That a save from an earlier version of the package, or from a board of another type whose values fit, is read.
 - Which `Refusal` a call other than `restore` fails with, and the text that a refusal or a decision prints.
 
-A program that imports the package proves a few of its claims again, for its own type of value. After you change a claim, run `slow/importer.sh` to check that it still can.
+Scripts in test/ release this page's two programs, and others that make every call on about twenty types of value. They also check that a program that imports the package has none of the package's claims to prove, so its type of value can't fail a proof.

@@ -1,4 +1,5 @@
 // Laws about several calls. This file is only here for its proofs, and users can't import it.
+// Every target and board that a caller can make is sound, so requiring that leaves none out.
 import json { Json }
 import ./core/board { Board, Report }
 import ./core/commands { Command, Demand, Source, choose }
@@ -23,6 +24,7 @@ pub fn expiry_is_final<V: Ordered + Copy + Owned>(
   now: Moment,
   calls: [Call<V>],
 ) {
+  proved require target.is_sound()
   proved require any command in target.commands {
     command.source == expired and has_expired(command, now)
   }
@@ -50,6 +52,7 @@ pub fn more_time_gives_no_new_say<V: Ordered + Copy + Owned>(
   now: Moment,
   length: Duration,
 ) -> Bool {
+  proved require target.is_sound()
   claim result
 
   var left_alone = copy target
@@ -87,7 +90,9 @@ pub fn minimum_times_are_kept<V: Ordered + Copy + Owned>(
   var target = Target.new(fallback, hold) catch _ { return true }
   var was_off = fallback == hold.off, may_switch_at: Moment? = none
   for call in calls {
-    invariant target.hold == hold and target.is_keeping(was_off, may_switch_at)
+    invariant target.is_sound()
+      and target.hold == hold
+      and target.is_keeping(was_off, may_switch_at)
 
     match call {
       :write(source, demand, until) => target.write(source, demand, until) catch _ {}
@@ -126,7 +131,7 @@ pub fn only_standing_commands_move_a_level<V: Ordered + Copy + Owned>(
   spec var level = fallback
   spec var is_kept = true
   for call in calls {
-    invariant is_kept and target.fallback == fallback and target.is_at(level)
+    invariant is_kept and target.is_sound() and target.fallback == fallback and target.is_at(level)
 
     match call {
       :write(source, demand, until) => target.write(source, demand, until) catch _ {}
@@ -163,7 +168,7 @@ pub fn a_held_level_only_moves_toward_off<V: Ordered + Copy + Owned>(
   spec var level = fallback
   spec var is_kept = true
   for call in calls {
-    invariant is_kept and target.hold == hold and target.is_at(level)
+    invariant is_kept and target.is_sound() and target.hold == hold and target.is_at(level)
 
     match call {
       :write(source, demand, until) => target.write(source, demand, until) catch _ {}
@@ -190,6 +195,7 @@ pub fn nothing_changes_early<V: Ordered + Copy + Owned>(
   later: Moment,
 ) -> Bool {
   require now <= later
+  proved require target.is_sound()
   claim result
 
   first = target.decide(now)
@@ -206,6 +212,13 @@ pub fn nothing_changes_early<V: Ordered + Copy + Owned>(
   prove second.next_change == first.next_change
   prove second.standings == first.standings
   second == first
+}
+
+pub fn deciding_never_panics<V: Ordered + Copy + Owned>(edit target: Target<V>, now: Moment) {
+  proved require target.is_sound()
+  claim never panics
+
+  _ = target.decide(now)
 }
 
 // Anything that a caller can do to a board.
@@ -228,12 +241,13 @@ pub fn a_target_on_a_board_acts_as_if_alone<V: Ordered + Copy + Owned>(
   calls: [BoardCall<V>],
 ) -> Bool {
   require not board.has(name)
+  proved require board.is_sound()
   claim result
 
   var alone = Target.new(fallback, hold) catch _ { return true }
   board.add_target(name, fallback, hold) catch _ { return false }
   for call in calls {
-    invariant identical(board.target(name), some(alone))
+    invariant board.is_sound() and identical(board.target(name), some(alone))
 
     match call {
       :add_target(other, its_fallback, its_hold) => {
@@ -271,14 +285,16 @@ fn is_sent_to<V: Ordered + Copy + Owned>(board: Board<V>, address: Str, name: St
   board.targets_of(address).has(name) catch _ { false }
 }
 
-// A command finds every target that its name reaches.
-pub fn commands_never_panic<V: Ordered + Copy + Owned>(edit board: Board<V>, call: BoardCall<V>) {
+// A command finds every target that its name reaches, and a decision has a reason for each status.
+pub fn a_board_never_panics<V: Ordered + Copy + Owned>(edit board: Board<V>, call: BoardCall<V>) {
+  proved require board.is_sound()
   claim never panics
 
   match call {
     :write(name, source, demand, until) => board.write(name, source, demand, until) catch _ {}
     :release(name, source) => board.release(name, source) catch _ {}
     :extend(name, source, now, length) => _ = board.extend(name, source, now, length) catch _ {}
+    :decide(now) => _ = board.decide(now)
     else => {}
   }
 }
@@ -291,6 +307,7 @@ pub fn no_target_changes_early<V: Ordered + Copy + Owned>(
   later: Moment,
 ) -> Bool {
   require now <= later
+  proved require board.is_sound()
   claim result
 
   first = board.decide(now)
@@ -321,6 +338,7 @@ pub fn every_save_is_accepted<V: Ordered + Copy + Owned + Json>(
   saved: Board<V>,
   edit board: Board<V>,
 ) {
+  proved require saved.is_sound()
   claim succeeds == (old board).is_unused()
 
   proof values_read_back<V>()
@@ -334,6 +352,7 @@ pub fn a_restart_loses_nothing<V: Ordered + Copy + Owned + Json>(
   edit board: Board<V>,
   name: Str,
 ) {
+  proved require saved.is_sound()
   claim if succeeds and saved.target(name) is some(was) and (old board).target(name) is some(new) {
     if identical((new.fallback, new.hold), (was.fallback, was.hold)) {
       identical(board.target(name), some(was))
@@ -354,6 +373,7 @@ pub fn a_restart_keeps_a_running_time<V: Ordered + Copy + Owned + Json>(
   end: Moment,
   now: Moment,
 ) -> Report<V> {
+  proved require saved.is_sound() and board.is_sound()
   claim if succeeds
       and now < end
       and saved.target(name) is some(was)
@@ -392,9 +412,10 @@ fn call_each_law<V: Ordered + Copy + Owned + Json>(value: V) {
   _ = minimum_times_are_kept(value, Hold { off: value, priority: 0 }, [])
   _ = only_standing_commands_move_a_level(value, none, [])
   _ = a_held_level_only_moves_toward_off(value, Hold { off: value, priority: 0 }, [])
+  deciding_never_panics(edit target, now)
   _ = nothing_changes_early(edit target, now, now)
   _ = a_target_on_a_board_acts_as_if_alone(edit board, "any", value, none, [])
-  commands_never_panic(edit board, :release("any", source))
+  a_board_never_panics(edit board, :decide(now))
   _ = no_target_changes_early(edit board, "any", now, now)
 
   var restored = Board<V>.new()

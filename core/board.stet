@@ -16,10 +16,9 @@ pub type Board<V: Ordered + Copy + Owned> {
   // would undo.
   is_in_use: Bool = false,
 }
-  claim every _, group in @groups {
-    every name in group { @targets.has(name) }
+  claim every pub method {
+    if (old self).is_sound() { @is_sound() }
   }
-  claim every name, _ in @groups { not @targets.has(name) }
 
 pub data Report<V: Ordered + Copy + Owned> {
   decisions: Map<Text, Decision<V>>,  // One for each target, in the order that they were added.
@@ -29,6 +28,7 @@ pub data Report<V: Ordered + Copy + Owned> {
 pub fn Board.new() -> Board<V> {
   claim every name: Text { not result.has(name) }
   claim not result.is_in_use
+  claim result.is_sound()
 
   Board { targets: Map(), groups: Map() }
 }
@@ -239,13 +239,14 @@ pub fn Board.extend(
 // Returns every target's effective value at this moment, which the caller is expected to apply.
 // Call it after writing or releasing, and again at the report's `next_change`.
 pub fn Board.decide(edit self, now: Moment) -> Report<V> {
-  claim never panics
   claim @is_in_use
 
   // Each target is decided as it would be alone, and that decision is reported under its name.
   claim @has_same_names(old self) and result.decisions.keys() == @targets.keys()
-  claim every name, target in @targets {
-    identical((target, result.decisions[name]), (old @targets)[name].after_decide(now))
+  claim if (old self).is_sound() {
+    every name, target in @targets {
+      identical((target, result.decisions[name]), (old @targets)[name].after_decide(now))
+    }
   }
 
   // The report's next change is the earliest of its decisions', so it's in the future.
@@ -264,12 +265,10 @@ pub fn Board.decide(edit self, now: Moment) -> Report<V> {
     invariant report.decisions.size + _rest.size() == @targets.size
     invariant report.decisions.keys() == @targets.keys()[..report.decisions.size]
     invariant every other, _ in @targets { report.decisions.has(other) == not _rest.has(other) }
-
-    // Without `returns`, an importer whose values hold floats couldn't prove Board's own claims.
     invariant every other, current in @targets {
       (old @targets).get(other) is some(before)
         and if report.decisions.get(other) is some(made) {
-          if before.after_decide(now) returns after { identical((current, made), after) }
+          if before.is_sound() { identical((current, made), before.after_decide(now)) }
         } else {
           identical(current, before)
         }
@@ -290,7 +289,7 @@ pub fn Board.decide(edit self, now: Moment) -> Report<V> {
 // Returns every target's commands, level and running minimum time, as one line of text. Store it
 // after each decision, before applying that decision's values.
 pub fn Board.save<V: Ordered + Copy + Owned + Json>(self) -> Text {
-  claim if is_exact<V>() {
+  claim if is_exact<V>() and @is_sound() {
     read_save<V>(result) is some(saves)
       and saves.map(saved => saved.name) == @targets.keys()
       and every name, target in @targets {
@@ -338,6 +337,13 @@ pub fn Board.restore<V: Ordered + Copy + Owned + Json>(edit self, text: Str) -> 
   }
 
   skipped
+}
+
+// Groups hold only targets, and share no name with one. Every target is sound.
+pub spec fn Board.is_sound(self) -> Bool {
+  (every name, group in @groups {
+    not @targets.has(name) and every member in group { @targets.has(member) }
+  }) and every _, target in @targets { target.is_sound() }
 }
 
 // Lets proved.stet speak of one of the targets.

@@ -56,12 +56,13 @@ pub data Choice<V: Ordered + Copy + Owned> {
 // The commands are in rising order of rank, so each one has its say over all that came before. That
 // also settles two ranges that don't overlap: the value ends at the nearest end of the higher one.
 pub fn choose<V: Ordered + Copy + Owned>(commands: [Command<V>], fallback: V) -> Choice<V> {
-  proved require is_ranked(commands)
   claim is_winner(commands, result.winner)
-  claim follows_winner(commands, fallback, result.winner, result.value)
-  claim obeys_ranges(commands, result.winner?.priority, result.value)
   claim result.value == fallback or is_named(commands, result.value)
-  claim has_reasons(commands, result.winner, result.value)
+  claim if is_ranked(commands) {
+    follows_winner(commands, fallback, result.winner, result.value)
+      and obeys_ranges(commands, result.winner?.priority, result.value)
+      and has_reasons(commands, result.winner, result.value)
+  }
 
   var choice = Choice { value: fallback }
   for command in commands {

@@ -27,8 +27,6 @@ pub fn explain<V: Ordered + Copy + Owned>(
   wanted: Choice<V>,
   value: V,
 ) -> List<Standing<V>> {
-  // The conditions in this file aren't `proved require`s, since an importer would have to prove
-  // those again for its own type of value.
   spec is_sound = is_ranked(commands) and has_reasons(commands, wanted.winner, wanted.value)
   claim if is_sound {
     explains(result, commands, wanted.winner, wanted.value, value)

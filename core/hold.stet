@@ -29,8 +29,6 @@ internal fn Hold.held_value(
   applied: Choice<V>,
   wanted: Choice<V>,
 ) -> V? {
-  proved require is_ranked(commands)
-
   if not @is_switch(applied.value, wanted.value) { return none }
   if wanted.winner is some(winner) and @yields_to(winner) { return none }
   value = @limit_held(commands, applied, wanted)
@@ -47,28 +45,35 @@ fn Hold.is_further_from_off(self, value: V, than: V) -> Bool {
 
 // The last decision's value, as limited by the ranges that the hold heeds.
 fn Hold.limit_held(self, commands: [Command<V>], applied: Choice<V>, wanted: Choice<V>) -> V {
-  proved require is_ranked(commands)
-  claim obeys_ranges(commands, @priority, result)
-  claim is_limited_level(commands, self, applied, wanted.winner, result)
-  claim result == applied.value
-    or (is_excluded(commands, none, applied.value) and is_range_end(commands, result))
+  spec is_sound = is_ranked(commands)
+  claim if is_sound { obeys_ranges(commands, @priority, result) }
+  claim if is_sound {
+    is_limited_level(commands, self, applied, wanted.winner, result)
+  }
+
+  claim if is_sound {
+    result == applied.value
+      or (is_excluded(commands, none, applied.value) and is_range_end(commands, result))
+  }
 
   // Only a range above the hold takes it to off, and none takes it further if off is allowed.
-  spec is_off_allowed = obeys_ranges(commands, @priority, @off)
-  claim @is_same_side(applied.value, result) or any command in commands {
-    command.demand is :range(_, _) and breaks_hold(command, self, none, applied.value)
+  spec is_off_allowed = is_sound and obeys_ranges(commands, @priority, @off)
+  claim if is_sound {
+    @is_same_side(applied.value, result) or any command in commands {
+      command.demand is :range(_, _) and breaks_hold(command, self, none, applied.value)
+    }
   }
 
   claim if is_off_allowed { result == @off or @is_same_side(applied.value, result) }
 
   // The result may be held next time, and the same ranges mustn't move it again.
-  spec was_settled = @is_settled(commands, applied, wanted, applied.value)
-  claim @is_settled(commands, applied, wanted, result)
+  spec was_settled = is_sound and @is_settled(commands, applied, wanted, applied.value)
+  claim if is_sound { @is_settled(commands, applied, wanted, result) }
   claim if was_settled { result == applied.value }
 
   var value = applied.value
   for at, command in commands {
-    invariant @is_settled(commands[..at], applied, wanted, value)
+    invariant if is_sound { @is_settled(commands[..at], applied, wanted, value) }
     invariant if was_settled {
       @comes_back(commands, at, applied, wanted, value, applied.value)
     }

@@ -10,6 +10,9 @@ import ./rules {
 }
 import ./save { SavedTarget }
 
+// A new target is sound, and every call keeps it so. That isn't a claim on every Target, and
+// nothing that runs here has a `proved require`, since an importer would have to prove those again
+// for its own type of value.
 pub type Target<V: Ordered + Copy + Owned> {
   pub readonly fallback: V,
   pub readonly hold: Hold<V>?,
@@ -21,14 +24,15 @@ pub type Target<V: Ordered + Copy + Owned> {
   // When the running minimum time is up, if there is one.
   hold_ends: Moment? = none,
 }
-  claim is_ranked(@commands)
-  claim if @hold is none { @hold_ends is none }
+  claim every pub method except [restore] {
+    if (old self).is_sound() { @is_sound() }
+  }
 
 // The fallback is the value when nobody commands one. The target starts there, with no hold
 // running.
 pub fn Target.new(fallback: V, hold: Hold<V>? = none) -> Target<V> fails Refusal {
   claim succeeds == is_valid_target(fallback, hold)
-  claim if succeeds { result.is_new(fallback, hold) }
+  claim if succeeds { result.is_new(fallback, hold) and result.is_sound() }
 
   check_value(fallback)
   if hold is some(given) { check_hold(given) }
@@ -47,7 +51,7 @@ pub fn Target.write(edit self, source: Source, demand: Demand<V>, until: Moment?
   claim identical(self, Target { ..old self, commands: @commands })
 
   // It ranks above the others at its priority.
-  claim if succeeds {
+  claim if (old self).is_sound() and succeeds {
     @commands.last_where(command => command.source.priority == source.priority) == written
   }
 
@@ -68,8 +72,11 @@ pub fn Target.release(edit self, source: Source) {
 // Makes a source's command last for at least `length` from now, and keeps its place in a tie.
 // Returns whether the source has a command that hasn't expired, even if its expiry didn't move.
 pub fn Target.extend(edit self, source: Source, now: Moment, length: Duration) -> Bool {
-  claim result
-    == any before in old @commands { before.source == source and not has_expired(before, now) }
+  claim if (old self).is_sound() {
+    result
+      == any before in old @commands { before.source == source and not has_expired(before, now) }
+  }
+
   claim identical(self, Target { ..old self, commands: @commands })
 
   // Every command keeps its place and what it asks for, and none ends sooner.
@@ -80,9 +87,11 @@ pub fn Target.extend(edit self, source: Source, now: Moment, length: Duration) -
   }
 
   // An expiry moves just if it's this source's, and is yet to come but sooner than the new one.
-  claim every at, before in old @commands {
-    is_due = before.source == source and before.until is some(end) and now < end < now + length
-    @commands[at].until == if is_due { some(now + length) } else { before.until }
+  claim if (old self).is_sound() {
+    every at, before in old @commands {
+      is_due = before.source == source and before.until is some(end) and now < end < now + length
+      @commands[at].until == if is_due { some(now + length) } else { before.until }
+    }
   }
 
   edit command = @commands.first_where(one => one.source == source) else return false
@@ -96,18 +105,19 @@ pub fn Target.extend(edit self, source: Source, now: Moment, length: Duration) -
 // Returns the effective value at this moment, which the caller is expected to apply. A target only
 // switches here, so its minimum times count from when the caller could first have acted.
 pub fn Target.decide(edit self, now: Moment) -> Decision<V> {
-  claim never panics
+  spec was_sound = (old self).is_sound()
+
   claim terminates
   claim @commands == (old @commands).filter(command => not has_expired(command, now))
   claim is_winner(@commands, result.winner)
-  claim if result.held_until is none {
+  claim if was_sound and result.held_until is none {
     follows_winner(@commands, @fallback, result.winner, result.value)
       and obeys_ranges(@commands, result.winner?.priority, result.value)
   }
 
   // Each switch starts a minimum time, which is remembered until it's up.
   claim @hold == old @hold and @fallback == old @fallback
-  claim if @hold is some(hold) {
+  claim if was_sound and @hold is some(hold) {
     is_off = result.value == hold.off
     minimum = if is_off { hold.min_off } else { hold.min_on }
     ends = if is_off == (old @applied.value == hold.off) {
@@ -121,7 +131,7 @@ pub fn Target.decide(edit self, now: Moment) -> Decision<V> {
 
   // A minimum time is cut short only by a command above the hold that leaves no room to carry on.
   // One that just wants another level doesn't let a lower source switch.
-  claim if @hold is some(hold) and old @hold_ends is some(end) and now < end {
+  claim if was_sound and @hold is some(hold) and old @hold_ends is some(end) and now < end {
     (result.value == hold.off) == (old @applied.value == hold.off) or any command in @commands {
       breaks_hold(command, hold, result.winner, old @applied.value)
     }
@@ -129,7 +139,7 @@ pub fn Target.decide(edit self, now: Moment) -> Decision<V> {
 
   // A hold only delays a switch. It doesn't outlast its time, or stand in the way of any command
   // above it.
-  claim if result.held_until is some(end) {
+  claim if was_sound and result.held_until is some(end) {
     old @hold_ends == end
       and now < end
       and @hold is some(hold)
@@ -142,7 +152,7 @@ pub fn Target.decide(edit self, now: Moment) -> Decision<V> {
   // The value only moves from the last decision's for a command that stands, or to the fallback.
   // While a switch waits, that has to be a range, and the last value has to be ruled out.
   claim @is_at(result.value)
-  claim if result.value != old @applied.value {
+  claim if was_sound and result.value != old @applied.value {
     if result.held_until is none {
       result.value == @fallback or is_named(@commands, result.value)
     } else {
@@ -151,13 +161,13 @@ pub fn Target.decide(edit self, now: Moment) -> Decision<V> {
   }
 
   // While a switch waits, the level only moves toward off, and no range above the hold is broken.
-  claim if result.held_until is not none and @hold is some(hold) {
+  claim if was_sound and result.held_until is not none and @hold is some(hold) {
     is_toward_off(hold.off, old @applied.value, result.value)
       and is_inside_ranges(@commands, hold.priority, result.value)
   }
 
   // A held value goes just as far toward off as the ranges that limit it say, and keeps its source.
-  claim if result.held_until is not none and @hold is some(hold) {
+  claim if was_sound and result.held_until is not none and @hold is some(hold) {
     is_held_level(@commands, hold, old @applied, result.winner, result.value)
   }
 
@@ -165,25 +175,29 @@ pub fn Target.decide(edit self, now: Moment) -> Decision<V> {
     == if result.held_until is none { result.winner } else { old @applied.winner }
 
   // Every command that stands is told truly how it fares.
-  claim explains(
-    result.standings,
-    @commands,
-    result.winner,
-    choose(@commands, @fallback).value,
-    result.value,
-  )
+  claim if was_sound {
+    explains(
+      result.standings,
+      @commands,
+      result.winner,
+      choose(@commands, @fallback).value,
+      result.value,
+    )
+  }
 
   // Nobody is told that they got a value that they didn't, or to wait when nothing is held. Nobody
   // is blamed who has no command standing, or is below the one that they're said to be in the way
   // of.
-  claim every standing in result.standings {
-    source = standing.command.source
-    match standing.status {
-      :obeyed => not objects_to(standing.command, result.value)
-      :waiting => result.held_until is not none
-      :overridden(by) | :limited(by) => by != source
-        and by.priority >= source.priority
-        and any command in @commands { command.source == by }
+  claim if was_sound {
+    every standing in result.standings {
+      source = standing.command.source
+      match standing.status {
+        :obeyed => not objects_to(standing.command, result.value)
+        :waiting => result.held_until is not none
+        :overridden(by) | :limited(by) => by != source
+          and by.priority >= source.priority
+          and any command in @commands { command.source == by }
+      }
     }
   }
 
@@ -196,7 +210,9 @@ pub fn Target.decide(edit self, now: Moment) -> Decision<V> {
   claim every command in @commands { is_no_later(result.next_change, command.until) }
 
   // The state that's left behind gives the same answer.
-  claim identical(result, @decision_for(choose(@commands, @fallback)))
+  claim if was_sound {
+    identical(result, @decision_for(choose(@commands, @fallback)))
+  }
 
   // Expired commands are dropped for good, so that a clock that's set back can't revive one.
   @commands.retain(command => command.stands_at(now))
@@ -207,7 +223,7 @@ pub fn Target.decide(edit self, now: Moment) -> Decision<V> {
   if decision.held_until is none {
     @accept(wanted, now)
   } else {
-    proof if @hold is some(hold) {
+    proof if was_sound and @hold is some(hold) {
       hold.held_value_stays(@commands, @applied, wanted, decision.value)
       no_ranges_conflict(@commands, hold.priority, decision.value, wanted.value)
     }
@@ -248,7 +264,7 @@ internal fn Target.saved(self, name: Str) -> SavedTarget<V> {
 
 // Takes over a saved target's state, and keeps its own set-up.
 internal fn Target.restore(edit self, take saved: SavedTarget<V>) {
-  proved require is_ranked(saved.commands)
+  claim if is_ranked(saved.commands) { @is_sound() }
 
   @commands = saved.commands
   @applied = saved.applied
@@ -283,9 +299,17 @@ internal fn Target.after_extend(
 }
 
 internal fn Target.after_decide(self, now: Moment) -> (Target<V>, Decision<V>) {
+  proved require @is_sound()  // Only claims call this, so no importer has to prove it.
+  claim never panics
+
   var target = copy self
   decision = target.decide(now)
   (target, decision)
+}
+
+// Its commands are in order, and only a hold keeps a time running.
+pub spec fn Target.is_sound(self) -> Bool {
+  is_ranked(@commands) and if @hold is none { @hold_ends is none }
 }
 
 // It's at its fallback, with no commands and no hold running.

@@ -1,7 +1,7 @@
 #!/bin/sh
 # A program that makes every call on a board and on a lone target is proved and released, for each of
-# these types of value. Run it after changing a claim. It takes a few minutes.
-. "$(dirname "$0")/../test/support/app.sh"
+# these types of value.
+. "$(dirname "$0")/support/app.sh"
 
 cat >src/main.stet <<'END'
 import home/ranked { Board, Hold, Source, Target }
