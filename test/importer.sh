@@ -16,6 +16,10 @@ data Band { low: F32, high: F32 } where low <= high
 Band is Ordered
 Band is Json
 
+data Scene { level: F64, parts: List<Scene> }
+Scene is Ordered
+Scene is Json
+
 // This can't be saved.
 type Gear { number: Int }
 Gear is Ordered
@@ -70,6 +74,8 @@ fn main() {
   use_saved<List<(Text, List<F64>)>>([], [("warm", [21.5])])
   use_saved(Box.of(0.0), Box.of(21.5))
   use_saved(Band { low: 0.0, high: 0.0 }, Band { low: 0.0, high: 0.5 })
+  dark = Scene { level: 0.0, parts: [] }
+  use_saved(dark, Scene { level: 0.5, parts: [dark] })
   use_unsaved<Duration>(0s, 5m)
   use_unsaved(Gear { number: 0 }, Gear { number: 1 })
 }
