@@ -134,6 +134,7 @@ So **a held pump may run under the low end of a standing range** that has lost t
 - **A hold goes by the clock that you pass to `decide`.** A clock that's set back lengthens a running hold by as much, and one that's set forward shortens it or ends it.
 - **An old save knows nothing of later calls.** Restoring it loses the writes, extensions and switches since, with their minimum times, and brings back commands that have been released.
 - **A board can't know if equipment moved while the program was down.** It takes a pump to be at its saved level, even if the pump lost power, or the program stopped between saving a switch and applying it.
+- **`save` panics on a value that's nested more than 256 levels deep,** as in a type that contains itself, since that couldn't be read back.
 - **A save's checksum shows damage, and not forgery.** Anyone who can write to where you keep it can give any command.
 
 ## What's proved

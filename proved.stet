@@ -333,6 +333,13 @@ pub fn no_target_changes_early<V: Ordered + Copy + Owned>(
 // This isn't true of every type that has JSON, so it's proved here, for the types below.
 proof fn values_read_back<V: Ordered + Copy + Owned + Json>() { claim is_exact<V>() }
 
+// Nor is this, which says that no value is nested too deeply to save.
+pub fn values_fit<V: Ordered + Copy + Owned + Json>(value: V) {
+  claim succeeds
+
+  _ = json.encode_deep(value)
+}
+
 // A board that isn't in use accepts any board's save, whatever their set-ups are.
 pub fn every_save_is_accepted<V: Ordered + Copy + Owned + Json>(
   saved: Board<V>,
@@ -418,6 +425,7 @@ fn call_each_law<V: Ordered + Copy + Owned + Json>(value: V) {
   a_board_never_panics(edit board, :decide(now))
   _ = no_target_changes_early(edit board, "any", now, now)
 
+  values_fit(value)
   var restored = Board<V>.new()
   a_restart_loses_nothing(board, edit restored, "any")
   _ = a_restart_keeps_a_running_time(board, edit restored, "any", value, now, now)

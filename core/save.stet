@@ -105,13 +105,17 @@ fn read_command<V: Ordered + Copy + Owned + Json>(written: Command<Text>) -> Com
   Command { source: written.source, demand, until: written.until }
 }
 
-fn write_value<V: Ordered + Copy + Owned + Json>(value: V) -> Text { json.encode(value) }
+// `json.encode` doesn't compile for a type that contains itself.
+fn write_value<V: Ordered + Copy + Owned + Json>(value: V) -> Text {
+  json.encode_deep(value) catch _ { panic("a value is nested too deeply to be read back") }
+}
 
 // The JSON reader rounds a large whole number to fit a float, and takes a quoted text for a number.
 // Writing its answer back shows either.
 fn read_value<V: Ordered + Copy + Owned + Json>(written: Str) -> V? {
   value = try json.try_decode<V>(written)
-  if is_same_json(json.encode(value), written) { value } else { none }
+  rewritten = json.encode_deep(value) catch _ { return none }
+  if is_same_json(rewritten, written) { value } else { none }
 }
 
 // A number may be spelled in two ways, such as 21.5 and 21.50.

@@ -2,6 +2,8 @@
 import crc
 import json { Json }
 import ranked { Board, Demand }
+import sim
+import tasks
 import ./helpers { ann, minute, schedule }
 import ./room { new_room, room_with_capped_lamp, saver }
 
@@ -231,4 +233,27 @@ test "a board of values that can't be saved still works" {
   board.add_target("winch", Gear { number: 0 })
   board.write("winch", ann, :value(Gear { number: 2 }))
   expect board.decide(minute(0)).decisions["winch"].value.number == 2
+}
+
+data Scene { parts: List<Scene> }
+Scene is Ordered
+Scene is Json
+
+fn nested_scenes(count: Int) -> Scene {
+  var scene = Scene { parts: [] }
+  for _ in 1..count { scene = Scene { parts: [scene] } }
+  scene
+}
+
+test "a value is saved if it's shallow enough to be read back" {
+  expect_read_as(nested_scenes(256), nested_scenes(256))
+  too_deep = lamp_at(nested_scenes(257))
+  sim.allow_panics(1)
+  expect tasks.isolated(() => too_deep.save()) fails tasks.StopReport { .. }
+}
+
+test "a saved value that's nested too deeply is refused" {
+  scene = nested_scenes(256)
+  body = body_of(lamp_at(scene).save())
+  expect_unreadable(scene, with_header(body.replace(`\"parts\":[]`, `\"parts\":[{\"parts\":[]}]`)))
 }
