@@ -31,3 +31,14 @@ for size in $(($(wc -c <whole) - 1)) 40 0; do
   grep -q "isn't a whole save" error
   cmp damaged board.save
 done
+
+# Whichever of two runs at once goes first, the stop isn't forgotten.
+for _ in $(seq 100); do
+  enter_empty_folder
+  expect_level on 80
+  expect_level off 0 &
+  printed=$("$program" on)
+  wait $!
+  [ "$printed" = "pump: 80" ] || expect_same "$printed" "pump: 0"
+  expect_level on 0
+done
