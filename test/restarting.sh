@@ -42,3 +42,30 @@ for _ in $(seq 100); do
   [ "$printed" = "pump: 80" ] || expect_same "$printed" "pump: 0"
   expect_level on 0
 done
+
+# However many runs overlap, the pump that they all tell never starts again once it has stopped.
+for _ in $(seq 20); do
+  enter_empty_folder
+  "$program" on >pump
+  for wanted in on on on off on on off on; do "$program" $wanted >>pump & done
+  wait
+  "$program" on >>pump
+  expect_same "$(grep -c . pump) $(uniq pump | tr '\n' ' ')" "10 pump: 80 pump: 0 "
+done
+
+# A run's turn lasts until the pump has been told, or its late 80 could follow another run's stop.
+# This pump is a pipe that's full until it's read.
+enter_empty_folder
+mkfifo pump
+exec 3<>pump
+dd if=/dev/zero of=pump bs=4096 oflag=nonblock 2>/dev/null || true
+"$program" on >pump 3>&- &
+while [ ! -e board.save ] && kill -0 $!; do sleep 0.1; done
+"$program" off >stop 3>&- &
+sleep 1
+early=$(cat stop)
+exec 4<pump 3>&-
+told=$(tr -d '\0' <&4)
+wait
+expect_same "$early" ""
+expect_same "$told, $(cat stop)" "pump: 80, pump: 0"
