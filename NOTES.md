@@ -22,6 +22,8 @@ None.
 16. Extending changes no other source's command, and nobody's place in a tie.
 17. Extending never makes a command end sooner.
 18. A refused extension changes nothing.
+19. A program that uses the package as the README says can be proved and released, whichever calls it makes and whatever type of value it holds.
+20. Two runs of the README's example never make it forget a stop that it has printed.
 
 ## Other rules
 - A hold wins over a range that isn't above it. The range still limits the held value if it's above that value's source or the present winner, but never takes it to off, through off or further from off.

@@ -83,12 +83,15 @@ Set the board up as usual, and restore the last save before you write, release, 
 ```stet
 import home/ranked { Board, Hold, Source }
 import io
+import system { Stdout }
 
 const schedule = Source { name: "schedule", priority: 10 }
 
 fn main() {
   var board = Board<Int>.new()
   board.add_target("pump", fallback: 0, hold: Hold { off: 0, priority: 50, min_off: 10m })
+
+  _lock = io.lock("board.lock")  // Another run waits here until this one ends.
   if io.exists("board.save") {
     skipped = board.restore(io.read_text("board.save"))
     for name in skipped { Log.line("{name} is no longer a target") }
@@ -99,9 +102,12 @@ fn main() {
   report = board.decide(Clock.now())
   io.save("board.save", board.save())  // This has to come before the pump is told.
   Console.print("pump: {report.decisions["pump"].value}")
+  _ = Stdout.flush()  // The pump has to be told before the lock is let go.
 }
 ```
-Run with `on`, `off` and then `on` again, that prints 80, 0 and 0, since the pump is still resting. If your package.stet has `limits`, they need `may edit board.save`.
+Run with `on`, `off` and then `on` again, that prints 80, 0 and 0, since the pump is still resting. If your package.stet has `limits`, they need `may edit board.save, board.lock`.
+
+**Only one program may use a stored save at a time, from reading it until its values are applied.** Otherwise one can save over another's stop, or apply an older level after it. The package does no I/O, so the lock is up to you. Lock a separate file, as above, since saving replaces the save's own.
 
 **Save after every `decide`, and store the text before you apply its values.** Then no switch reaches your equipment that a restart could forget. Save after a write, a release or an extension too, if you won't be deciding at once. Store the text exactly, with no line break added.
 
