@@ -36,7 +36,6 @@ None.
 - A new target starts with no hold running, so a program that restarts without restoring forgets any hold that it had.
 - A command has expired at its `until`, and not just after it.
 - A source has one command on a target, so its value replaces its range. One that's written already expired still replaces the last.
-- The same name at two priorities is two sources.
 - Releasing a command that isn't there does nothing.
 - To an extension, a command that has expired by its present moment is no command, even if no decision has dropped it yet (rule 2). It gets no more time, and its target isn't returned.
 - An extension drops nothing. If it finds a command expired, and the clock is set back before any decision does, that command stands until its old expiry.

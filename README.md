@@ -138,6 +138,7 @@ So **a held pump may run under the low end of a standing range** that has lost t
 ## Limits
 - **Going straight into reverse isn't a switch,** since every value but `off` counts as on. Any source that wins can take a motor from 80 to -80 during its minimum on time, with no time off between.
 - **A hold goes by the clock that you pass to `decide`.** A clock that's set back lengthens a running hold by as much, and one that's set forward shortens it or ends it.
+- **The same name at two priorities is two sources.** If you move Ann from 30 to 25, a restore brings back her commands at 30, with no warning. They override her new ones, and releasing her at 25 leaves them standing. To clear them, call `board.release_everywhere(Source { name: "Ann", priority: 30 })` after `restore` and before you decide. Then write again any that she should keep.
 - **An old save knows nothing of later calls.** Restoring it loses the writes, extensions and switches since, with their minimum times, and brings back commands that have been released.
 - **A board can't know if equipment moved while the program was down.** It takes a pump to be at its saved level, even if the pump lost power, or the program stopped between saving a switch and applying it.
 - **`save` panics on a value that's nested more than 256 levels deep,** as in a type that contains itself, since that couldn't be read back.

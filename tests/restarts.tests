@@ -165,6 +165,24 @@ test "an undecided target is at its old fallback, so going to its new one is a s
   expect_pump(edit board, at: 1, value: 40, held_until: 10)
 }
 
+test "a source's command at its old priority stands until that priority is released" {
+  var board = new_room()
+  board.write("pump", ann, :value(80))
+  expect_pump(edit board, at: 0, value: 80)
+  restart(edit board)
+
+  lowered = Source { ..ann, priority: 25 }
+  board.release_everywhere(lowered)
+  board.write("pump", lowered, :value(0))
+  stranded = decide(edit board, "pump", 20)
+  expect stranded.value == 80
+  expect statuses(stranded) == [(ann, :obeyed), (lowered, :overridden(ann))]
+
+  board.release_everywhere(ann)
+  cleared = decide(edit board, "pump", 21)
+  expect cleared.value == 0 and statuses(cleared) == [(lowered, :obeyed)]
+}
+
 test "odd names, floats and moments come back exactly" {
   name = "the \"café\"\nlamp"
   sum = 0.1 + 0.2
