@@ -1,7 +1,7 @@
 # Notes
 
 ## Open questions
-None.
+Should a whole-number board read a saved 80.00 as 80? The rule for reading a saved value, at the end of this page, says yes, since only the spelling differs. But it has always been refused, and the ticket that gave the rule also says that every refusal is unchanged, so it still is. Such a board reads 80, and 80.0 up to 15 digits, but nothing with more places or an exponent. To follow the rule fully, `read_value` would try the normalized text when the saved one fails.
 
 ## Rules that must always hold
 1. The highest command still standing decides. When I release mine, the best one left takes over, and nobody else's is touched.
@@ -51,4 +51,4 @@ None.
 - A target that's added after a restore is new, even if its name was skipped. A later save has nothing of what was skipped.
 - A target that's restored without a hold drops its running minimum time for good, even if the next restart gives the hold back.
 - After a restart with a new off value, that value says what a switch is. A pump that's resting at 0 may go straight to 80 if off is now 5, since both count as on.
-- A save doesn't name its type of value. A board of another type reads it if it can hold every value just as it's written. So 21.50 can be read with three places or as a float, but not as a whole number, and the text "21.50" is never a number. An infinity is written as the text "Infinity" or "-Infinity", so those can pass for each other.
+- A board reads a saved value just if it would write that value in the same way, apart from how a number is spelled, and otherwise refuses the save. So 21.50 can be read with three places or as a float, but not as a whole number. A number that's written as text has to match exactly, so a board of 128-bit whole numbers refuses "080". The order of a record's fields doesn't count. The open question above is the one exception.

@@ -142,6 +142,7 @@ So **a held pump may run under the low end of a standing range** that has lost t
 - **An old save knows nothing of later calls.** Restoring it loses the writes, extensions and switches since, with their minimum times, and brings back commands that have been released.
 - **A board can't know if equipment moved while the program was down.** It takes a pump to be at its saved level, even if the pump lost power, or the program stopped between saving a switch and applying it.
 - **`save` panics on a value that's nested more than 256 levels deep,** as in a type that contains itself, since that couldn't be read back.
+- **A save doesn't name its type, so numbers that are written as text can pass for text, and the reverse.** A board only reads a value that it would write in the same way, apart from how a number is spelled. An i128 is written as text, so an i128 board and a Text board read each other's "80", and both refuse an Int board's 80. A float's "Infinity" and "-Infinity" are texts too. An Int board refuses a Decimal's 80.00, though a Decimal board reads its 80.
 - **A save's checksum shows damage, and not forgery.** Anyone who can write to where you keep it can give any command.
 
 ## What's proved
@@ -188,9 +189,9 @@ Of a restart:
 
 ## What's only tested
 Boards of those four types and of F64 are run against an independent model, through every call that changes a board, with the clock set back, and with restarts that may change the set-up. That and the examples are all that check:
-- Everything about F64 values, including that a NaN is refused. For a type that isn't proved, `decide` checks on every call that a limited command has a range to blame. Other types aren't run, except to see that a NaN inside a tuple or a list is refused, and that a board works if its values can't be saved.
+- Everything about F64 values, including that a NaN is refused. For a type that isn't proved, `decide` checks on every call that a limited command has a range to blame. Other types get only a few examples: each call works, a NaN inside a tuple, an array, a list or a record is refused, and a board works if its values can't be saved.
 - That a save is refused if it's cut short, has a character changed or has values that don't fit the board's type, and that Stet's JSON reader doesn't panic on it.
-- That a save from an earlier version of the package, or from a board of another type whose values fit, is read.
+- That a save from an earlier version of the package, or from a board of another type that writes its values in the same way, is read.
 - Which `Refusal` a call other than `restore` fails with, and the text that a refusal or a decision prints.
 
-Scripts in test/ release this page's two programs, and others that make every call on about twenty types of value. They also check that a program that imports the package has none of the package's claims to prove, so its type of value can't fail a proof.
+Scripts in test/ release this page's two programs, and others that make every call on sixteen types of value. They also check that a program that imports the package has none of the package's claims to prove, so its type of value can't fail a proof. That runs of the "Restarting" example take turns is only tested, by starting several at once.

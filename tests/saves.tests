@@ -123,6 +123,41 @@ test "a board of another type refuses a value that it would change" {
   expect_unreadable<Text>("", lamp_at<Int>(1).save())
 }
 
+test "a 128-bit whole number is written as text, so each passes for the other" {
+  expect_read_as<i128, i128>(80, 80)
+  expect_read_as<Text, i128>("80", 80)
+  expect_read_as<i128, Text>(80, "80")
+  expect_unreadable<i128>(0, lamp_at<Int>(80).save())
+  expect_unreadable<Int>(0, lamp_at<i128>(80).save())
+  expect_unreadable<Int>(0, lamp_at<Text>("80").save())
+  expect_unreadable<i128>(0, lamp_at<Text>("080").save())
+}
+
+test "any whole number is read by just the boards that would write it in the same way" (
+  small: i32,
+) {
+  number = Int(small)
+  expect_read_as<Int, F64>(number, F64(number))
+  expect_read_as<F64, Int>(F64(number), number)
+  expect_read_as<i128, Text>(number, "{number}")
+  expect_read_as<Text, i128>("{number}", number)
+  for as_number in [lamp_at(number).save(), lamp_at(F64(number)).save()] {
+    expect_unreadable<i128>(0, as_number)
+    expect_unreadable<Text>("", as_number)
+  }
+
+  for as_text in [lamp_at<i128>(number).save(), lamp_at<Text>("{number}").save()] {
+    expect_unreadable<Int>(0, as_text)
+    expect_unreadable<F64>(0.0, as_text)
+    expect_unreadable<Hundredths>(0.00, as_text)
+  }
+}
+
+// See the open question in NOTES.md.
+test "a whole-number board refuses a number that's written with two places" {
+  expect_unreadable<Int>(0, lamp_at<Hundredths>(80.00).save())
+}
+
 fn expect_unreadable<V: Ordered + Copy + Owned + Json>(fallback: V, text: Str) {
   var board = lamp_at(fallback)
   expect board.restore(text) fails :unreadable_save
