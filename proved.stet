@@ -204,13 +204,7 @@ pub fn nothing_changes_early<V: Ordered + Copy + Owned>(
   prove every command in target.commands { not has_expired(command, later) }
   second = target.decide(later)
   prove identical(target.commands, before.commands)
-  prove choose(target.commands, target.fallback) == choose(before.commands, before.fallback)
-  prove second.winner == first.winner
   prove if first.held_until is none { second.held_until is none }  // This shortens the next proof.
-  prove second.held_until == first.held_until
-  prove second.value == first.value
-  prove second.next_change == first.next_change
-  prove second.standings == first.standings
   second == first
 }
 
