@@ -153,7 +153,6 @@ test "any whole number is read by just the boards that would write it in the sam
   }
 }
 
-// See the open question in NOTES.md.
 test "a whole-number board refuses a number that's written with two places" {
   expect_unreadable<Int>(0, lamp_at<Hundredths>(80.00).save())
 }
