@@ -1,11 +1,11 @@
 import ranked { Board }
-import ./helpers { ann, minute, pump_hold, schedule }
+import ./helpers { ann, minute, schedule, short_hold }
 
 fn house() -> Board<Int> {
   var board = Board<Int>.new()
   board.add_target("hall", 0)
   board.add_target("porch", 0)
-  board.add_target("pump", 0, pump_hold)
+  board.add_target("pump", 0, short_hold)
   board
 }
 

@@ -1,5 +1,5 @@
 import ranked { Source, Target }
-import ./helpers { ann, automation, bob, minute, pump_hold, safety, schedule, statuses }
+import ./helpers { ann, automation, bob, minute, schedule, short_hold, statuses, warden }
 
 test "a lower value is overridden, even if it agrees with the winner" {
   var light = Target<Int>.new(0)
@@ -14,9 +14,9 @@ test "each command is told which source is in its way" {
   light.write(automation, :value(100))
   light.write(ann, :range(60, 80))
   light.write(bob, :range(10, 20))
-  light.write(safety, :range(0, 90))
+  light.write(warden, :range(0, 90))
   expect statuses(light.decide(minute(0))) == [
-    (safety, :obeyed),
+    (warden, :obeyed),
     (bob, :obeyed),
     (ann, :limited(bob)),
     (automation, :limited(bob)),
@@ -57,12 +57,12 @@ test "of several ranges in the way, the best that ends at the value is blamed" {
   light.write(schedule, :value(100))
   light.write(automation, :range(0, 40))
   light.write(ann, :range(10, 40))
-  light.write(safety, :range(0, 70))
+  light.write(warden, :range(0, 70))
   expect statuses(light.decide(minute(0))).last() == (schedule, :limited(ann))
 }
 
 test "a range that a hold keeps out is waiting" {
-  var pump = Target<Int>.new(0, pump_hold)
+  var pump = Target<Int>.new(0, short_hold)
   pump.write(schedule, :value(80))
   _ = pump.decide(minute(0))
   pump.write(ann, :range(0, 0))
@@ -71,19 +71,19 @@ test "a range that a hold keeps out is waiting" {
 }
 
 test "a decision prints its reasons" {
-  var pump = Target<Int>.new(0, pump_hold)
+  var pump = Target<Int>.new(0, short_hold)
   pump.write(schedule, :value(80))
-  pump.write(safety, :range(0, 70))
+  pump.write(warden, :range(0, 70))
   expect "{pump.decide(minute(0))}" == """
     70
-      safety (31) allows 0 to 70: obeyed
-      schedule (10) asks for 80: limited by safety (31)
+      warden (31) allows 0 to 70: obeyed
+      schedule (10) asks for 80: limited by warden (31)
     """
 
   pump.write(ann, :value(0), until: minute(9))
   expect "{pump.decide(minute(1))}" == """
     70, held until 1970-01-01T00:05:00.000Z
-      safety (31) allows 0 to 70: obeyed
+      warden (31) allows 0 to 70: obeyed
       Ann (30) asks for 0 until 1970-01-01T00:09:00.000Z: waiting for the minimum time
       schedule (10) asks for 80: overridden by Ann (30)
     """

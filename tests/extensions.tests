@@ -1,7 +1,7 @@
 // Giving a command more time.
 import ranked { Decision, Source, Target }
-import ./helpers { ann, bob, minute, schedule, statuses }
-import ./room { decide, expect_pump, new_room, saver }
+import ./helpers { ann, bob, minute, saver, schedule, statuses }
+import ./room { decide, expect_pump, new_room }
 
 fn expect_decision(decision: Decision<Int>, value: Int, next_change: Int?) {
   expect (decision.value, decision.next_change) == (value, next_change.map(minute))

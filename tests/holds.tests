@@ -1,9 +1,9 @@
 import ranked { Hold, Target }
-import ./helpers { ann, automation, bob, minute, pump_hold, safety, schedule }
+import ./helpers { ann, automation, bob, minute, schedule, short_hold, warden }
 
 // A pump that the schedule started at minute 0.
 fn running_pump() -> Target<Int> {
-  var pump = Target<Int>.new(0, pump_hold)
+  var pump = Target<Int>.new(0, short_hold)
   pump.write(schedule, :value(80))
   expect pump.decide(minute(0)).value == 80
   pump
@@ -40,23 +40,23 @@ test "going straight into reverse is a change of level, so it isn't held" {
 
 test "a value or a range from above breaks a hold, and starts the next" {
   var pump = running_pump()
-  pump.write(safety, each(:value(0), :range(0, 0)))
+  pump.write(warden, each(:value(0), :range(0, 0)))
   expect pump.decide(minute(1)).value == 0
-  pump.release(safety)
+  pump.release(warden)
   held = pump.decide(minute(2))
   expect held.value == 0 and held.held_until == minute(4)
 }
 
 test "a range from above that allows the held value doesn't let a lower source switch" {
   var pump = running_pump()
-  pump.write(safety, :range(0, 100))
+  pump.write(warden, :range(0, 100))
   pump.write(ann, :value(0))
   expect pump.decide(minute(1)).value == 80
 }
 
 test "a range from above that only wants a lower level doesn't let a lower source switch" {
   var pump = running_pump()
-  pump.write(safety, :range(0, 50))
+  pump.write(warden, :range(0, 50))
   pump.write(ann, :value(0))
   held = pump.decide(minute(1))
   expect held.value == 50 and held.held_until == minute(5)
@@ -76,7 +76,7 @@ test "a range that can't break a hold limits the held value, but doesn't switch 
 test "a low range can't break a hold by reversing the value into a high range's end" {
   var pump = running_pump()
   pump.write(automation, :range(-50, -10))
-  pump.write(safety, :range(0, 100))
+  pump.write(warden, :range(0, 100))
   expect pump.decide(minute(1)).value == 80
 }
 
@@ -89,7 +89,7 @@ test "a caller who is late still gets the whole minimum time" {
 }
 
 test "a command that's gone before the next decision starts no hold" {
-  var pump = Target<Int>.new(0, pump_hold)
+  var pump = Target<Int>.new(0, short_hold)
   pump.write(ann, :value(80))
   pump.release(ann)
   expect pump.decide(minute(0)).value == 0

@@ -3,7 +3,7 @@
 import json { Json }
 import random
 import ranked { Board, Command, Decision, Demand, Hold, Source, Standing, Status }
-import ./helpers { minute }
+import ./helpers { Celsius, minute }
 
 // Any of these can be off, so there may be values on both sides of it, or only on one.
 const all_values: List<Int> = [0, 1, 2, 3, 4, 5]
@@ -348,8 +348,6 @@ fn Run.decide(edit self) {
 test "a board agrees with the model through a long run of calls" (seed: u32) {
   check_long_run<Int>(seed, [-2, -1, 0, 1, 2, 3])
 }
-
-type Celsius = Decimal(2)
 
 test "a board of Decimals agrees with the model" (seed: u32) {
   check_long_run<Celsius>(seed, [-18.00, -0.01, 0.00, 0.01, 20.05, 20.50])

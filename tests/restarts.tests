@@ -1,8 +1,8 @@
 // What a board does after it has been restored.
 import json { Json }
 import ranked { Board, Hold, Source }
-import ./helpers { ann, bob, minute, schedule, statuses }
-import ./room { decide, expect_pump, new_room, room_with_capped_lamp, safety, saver, ten_minutes }
+import ./helpers { Celsius, ann, bob, minute, safety, saver, schedule, statuses, ten_minutes }
+import ./room { decide, expect_pump, new_room, room_with_capped_lamp }
 
 fn restart(edit board: Board<Int>, pump_hold: Hold<Int>? = ten_minutes) {
   text = board.save()
@@ -216,8 +216,6 @@ fn carried<V: Ordered + Copy + Owned + Json>(
   expect report == saved.decide(now)
   report.decisions[name].value
 }
-
-type Celsius = Decimal(2)
 
 test "any name, priority and expiry come back" (name: Text, source: Source, until: Moment?) {
   expect carried(1, name, source, until) == 1

@@ -1,11 +1,6 @@
-// The set-up and helpers that the tests of saving, restoring and extending share.
-import ranked { Board, Decision, Hold, Source }
-import ./helpers { ann, bob, minute, schedule }
-
-pub const saver = Source { name: "saver", priority: 40 }
-pub const safety = Source { name: "safety", priority: 90 }
-
-pub const ten_minutes = Hold<Int> { off: 0, priority: 50, min_on: 10m, min_off: 10m }
+// The board that the tests of saving, restoring and extending share.
+import ranked { Board, Decision, Hold }
+import ./helpers { ann, bob, expect_level, minute, saver, schedule, ten_minutes }
 
 pub fn new_room(pump_hold: Hold<Int>? = ten_minutes) -> Board<Int> {
   var board = Board<Int>.new()
@@ -31,6 +26,5 @@ pub fn decide(edit board: Board<Int>, name: Str, minutes: Int) -> Decision<Int> 
 }
 
 pub fn expect_pump(edit board: Board<Int>, at: Int, value: Int, held_until: Int? = none) {
-  pump = decide(edit board, "pump", at)
-  expect (pump.value, pump.held_until) == (value, held_until.map(minute))
+  expect_level(decide(edit board, "pump", at), value, held_until)
 }

@@ -4,8 +4,8 @@ import json { Json }
 import ranked { Board, Demand }
 import sim
 import tasks
-import ./helpers { ann, minute, schedule }
-import ./room { new_room, room_with_capped_lamp, saver }
+import ./helpers { ann, minute, saver, schedule }
+import ./room { new_room, room_with_capped_lamp }
 
 // Callers have stored texts like this one, so later versions have to go on reading it.
 const first_format = "ranked/1/379/0d6aec18 "

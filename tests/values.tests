@@ -1,19 +1,17 @@
 // Values at the edges of what callers can pass.
 import ranked { Board, Hold, Refusal, Target }
-import ./helpers { ann, minute, safety, schedule }
-
-type Celsius = Decimal(2)
+import ./helpers { Celsius, ann, minute, schedule, warden }
 
 test "a Decimal is limited, held and printed to its last place" {
   var board = Board<Celsius>.new()
   board.add_target("boiler", 0.00, Hold { off: 0.00, priority: 30, min_on: 5m })
   board.write("boiler", schedule, :value(21.51))
-  board.write("boiler", safety, :range(0.00, 21.50))
-  expect board.write("boiler", safety, :range(0.01, 0.00)) fails :empty_range
+  board.write("boiler", warden, :range(0.00, 21.50))
+  expect board.write("boiler", warden, :range(0.01, 0.00)) fails :empty_range
   expect "{board.decide(minute(0)).decisions["boiler"]}" == """
     21.50
-      safety (31) allows 0.00 to 21.50: obeyed
-      schedule (10) asks for 21.51: limited by safety (31)
+      warden (31) allows 0.00 to 21.50: obeyed
+      schedule (10) asks for 21.51: limited by warden (31)
     """
 
   board.write("boiler", schedule, :value(0.01))
