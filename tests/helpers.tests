@@ -1,4 +1,5 @@
 // The sources, holds, types and checks that the tests share.
+import json { Json }
 import ranked { Decision, Hold, Source, Status }
 
 pub const schedule = Source { name: "schedule", priority: 10 }
@@ -18,6 +19,10 @@ pub const ten_minutes = Hold<Int> { off: 0, priority: 50, min_on: 10m, min_off: 
 pub const short_hold = Hold<Int> { off: 0, priority: 30, min_on: 5m, min_off: 3m }
 
 pub type Celsius = Decimal(2)
+
+pub data Color { hue: u8, level: F64 }
+pub Color is Ordered
+pub Color is Json
 
 pub fn minute(count: Int) -> Moment { Moment.epoch() + count * 1m }
 

@@ -1,4 +1,4 @@
-// What a board does after it has been restored.
+// When a board can be restored, and what it does afterward.
 import json { Json }
 import ranked { Board, Hold, Source }
 import ./helpers { Celsius, ann, bob, minute, safety, saver, schedule, statuses, ten_minutes }
@@ -181,6 +181,36 @@ test "a source's command at its old priority stands until that priority is relea
   board.release_everywhere(ann)
   cleared = decide(edit board, "pump", 21)
   expect cleared.value == 0 and statuses(cleared) == [(lowered, :obeyed)]
+}
+
+test "a board that's in use refuses any text, and stays as it was" {
+  var board = new_room()
+  board.add_group("empty", [])
+  match each(0..6) {
+    0 => _ = board.decide(minute(0))
+    1 => board.write("pump", ann, :value(80))
+    2 => board.write("empty", ann, :value(80))
+    3 => board.release(each("pump", "empty"), ann)
+    4 => board.release_everywhere(ann)
+    else => _ = board.restore(Board<Int>.new().save())
+  }
+
+  board.add_target("fan", 0)
+  board.add_group("fans", ["fan"])
+  before = board.save()
+  expect board.restore(room_with_capped_lamp().save()) fails :already_in_use
+  expect board.restore("") fails :already_in_use
+  expect board.save() == before
+}
+
+test "questions, saves and refused calls don't put a board in use" {
+  var board = new_room()
+  expect board.has("pump") and board.targets_of("room").size == 2
+  expect board.save() == new_room().save()
+  expect board.write("attic", ann, :value(1)) fails :unknown_name("attic")
+  expect board.write("pump", ann, :range(2, 1)) fails :empty_range
+  expect board.release("attic", ann) fails :unknown_name("attic")
+  expect board.restore(room_with_held_pump().save()) == []
 }
 
 test "odd names, floats and moments come back exactly" {

@@ -1,10 +1,10 @@
-// The text of a save.
+// The text of a save: what a board writes, and which texts it reads.
 import crc
 import json { Json }
 import ranked { Board, Demand }
 import sim
 import tasks
-import ./helpers { ann, minute, saver, schedule }
+import ./helpers { Color, ann, minute, saver, schedule }
 import ./room { new_room, room_with_capped_lamp }
 
 // Callers have stored texts like this one, so later versions have to go on reading it.
@@ -55,36 +55,6 @@ test "a text that's cut short, changed or of another type is refused, and change
   expect board.restore(text) == []
   expect board.restore(text) fails :already_in_use
   expect board.save() == text
-}
-
-test "a board that's in use refuses any text, and stays as it was" {
-  var board = new_room()
-  board.add_group("empty", [])
-  match each(0..6) {
-    0 => _ = board.decide(minute(0))
-    1 => board.write("pump", ann, :value(80))
-    2 => board.write("empty", ann, :value(80))
-    3 => board.release(each("pump", "empty"), ann)
-    4 => board.release_everywhere(ann)
-    else => _ = board.restore(Board<Int>.new().save())
-  }
-
-  board.add_target("fan", 0)
-  board.add_group("fans", ["fan"])
-  before = board.save()
-  expect board.restore(room_with_capped_lamp().save()) fails :already_in_use
-  expect board.restore("") fails :already_in_use
-  expect board.save() == before
-}
-
-test "questions, saves and refused calls don't put a board in use" {
-  var board = new_room()
-  expect board.has("pump") and board.targets_of("room").size == 2
-  expect board.save() == new_room().save()
-  expect board.write("attic", ann, :value(1)) fails :unknown_name("attic")
-  expect board.write("pump", ann, :range(2, 1)) fails :empty_range
-  expect board.release("attic", ann) fails :unknown_name("attic")
-  expect board.restore(first_format) == []
 }
 
 fn lamp_at<V: Ordered + Copy + Owned>(level: V) -> Board<V> {
@@ -192,35 +162,26 @@ test "a text that no board would write is refused, even with the right checksum"
   expect board.save() == before
 }
 
-data Color { hue: u8, level: F64 }
-Color is Ordered
-Color is Json
-
 // The parts before the NaN put each range's ends in order, so only the NaN is wrong with it.
-test "a NaN inside a value is refused, in a write and in a save" {
-  nan = 0.0 / 0.0
-  expect_nan_refused<(Int, F64)>((0, 0.0), (1, 0.5), (1, nan), (2, 0.0))
-  expect_nan_refused<(F64, F64)>((0.0, 0.0), (1.0, 0.5), (1.0, nan), (2.0, 0.0))
-  expect_nan_refused<(Bool, F64)>((false, 0.0), (false, 0.5), (false, nan), (true, 0.0))
-  expect_nan_refused<[F64; 3]>([0.0; 3], [1.0, 1.0, 0.5], [1.0, 1.0, nan], [2.0; 3])
-  expect_nan_refused<List<F64>>([], [1.0, 0.5], [1.0, nan], [2.0])
-  expect_nan_refused(
+test "a save with a NaN inside a value is refused" {
+  expect_saved_nan_unreadable<(Int, F64)>((0, 0.0), (1, 0.5), (2, 0.0))
+  expect_saved_nan_unreadable<(F64, F64)>((0.0, 0.0), (1.0, 0.5), (2.0, 0.0))
+  expect_saved_nan_unreadable<(Bool, F64)>((false, 0.0), (false, 0.5), (true, 0.0))
+  expect_saved_nan_unreadable<[F64; 3]>([0.0; 3], [1.0, 1.0, 0.5], [2.0; 3])
+  expect_saved_nan_unreadable<List<F64>>([], [1.0, 0.5], [2.0])
+  expect_saved_nan_unreadable(
     Color { hue: 0, level: 0.0 },
     Color { hue: 1, level: 0.5 },
-    Color { hue: 1, level: nan },
     Color { hue: 2, level: 0.0 },
   )
 }
 
-// `spoiled` is `middle` with a NaN in place of its 0.5.
-fn expect_nan_refused<V: Ordered + Copy + Owned + Json>(low: V, middle: V, spoiled: V, high: V) {
-  demands: List<Demand<V>> = [:value(spoiled), :range(low, spoiled), :range(spoiled, high)]
-  var lamp = lamp_at(low)
-  for demand in demands { expect lamp.write("lamp", ann, demand) fails :not_a_number }
-
+// Saves `middle` in each place that a value goes, and then forges a NaN in place of its 0.5. An
+// infinity that's forged in the same way is read, so it isn't the forgery that's refused.
+fn expect_saved_nan_unreadable<V: Ordered + Copy + Owned + Json>(low: V, middle: V, high: V) {
   var saves: List<Text> = [lamp_at(middle).save()]
-  sound: List<Demand<V>> = [:value(middle), :range(low, middle), :range(middle, high)]
-  for demand in sound {
+  demands: List<Demand<V>> = [:value(middle), :range(low, middle), :range(middle, high)]
+  for demand in demands {
     var board = lamp_at(low)
     board.write("lamp", ann, demand)
     saves.push(board.save())
@@ -257,16 +218,6 @@ test "a spliced text with the right checksum is refused, or gives a board that w
   }
 
   expect board.decide(minute(1)).decisions.keys() == ["pump", "lamp"]
-}
-
-type Gear { number: Int }
-Gear is Ordered
-
-test "a board of values that can't be saved still works" {
-  var board = Board<Gear>.new()
-  board.add_target("winch", Gear { number: 0 })
-  board.write("winch", ann, :value(Gear { number: 2 }))
-  expect board.decide(minute(0)).decisions["winch"].value.number == 2
 }
 
 data Scene { parts: List<Scene> }

@@ -1,6 +1,6 @@
 // Values at the edges of what callers can pass.
 import ranked { Board, Hold, Refusal, Target }
-import ./helpers { Celsius, ann, minute, schedule, warden }
+import ./helpers { Celsius, Color, ann, minute, schedule, warden }
 
 test "a Decimal is limited, held and printed to its last place" {
   var board = Board<Celsius>.new()
@@ -29,17 +29,28 @@ test "a negative zero is off, and can't slip past a hold" {
   expect fan.decide(minute(1)).value == 0.5
 }
 
-test "a board refuses a NaN wherever a value goes, even inside a tuple or a list" {
+// The parts before the NaN put each range's ends in order, so only the NaN is wrong with it.
+test "a board refuses a NaN wherever a value goes, even inside a tuple, a list or a record" {
   nan = 0.0 / 0.0
   expect_nan_refused<F64>(0.0, 0.5, nan)
-  expect_nan_refused<(Int, F64)>((0, 0.0), (2, 0.5), (1, nan))
+  expect_nan_refused<(Int, F64)>((0, 0.0), (2, each(0.0, 0.5)), (1, nan))
+  expect_nan_refused<(F64, F64)>((0.0, 0.0), (2.0, 0.0), (1.0, nan))
+  expect_nan_refused<(Bool, F64)>((false, 0.0), (true, 0.0), (false, nan))
+  expect_nan_refused<[F64; 3]>([0.0; 3], [2.0; 3], [1.0, 1.0, nan])
   expect_nan_refused<List<F64>>([0.0], [2.0], [1.0, nan])
+  expect_nan_refused<List<F64>>([], [2.0], [1.0, nan])
+  expect_nan_refused(
+    Color { hue: 0, level: 0.0 },
+    Color { hue: 2, level: 0.0 },
+    Color { hue: 1, level: nan },
+  )
 }
 
 fn expect_nan_refused<V: Ordered + Copy + Owned>(off: V, on: V, nan: V) {
   hold = Hold { off, priority: 30, min_on: 5m }
   var board = Board<V>.new()
   board.add_target("fan", off, hold)
+  board.add_target("lamp", off)
   board.add_group("fans", ["fan"])
   board.add_group("empty", [])
   board.write("fan", ann, :value(on))
@@ -48,13 +59,23 @@ fn expect_nan_refused<V: Ordered + Copy + Owned>(off: V, on: V, nan: V) {
   expect board.add_target("new", nan) fails :not_a_number
   expect board.add_target("new", nan, hold) fails :not_a_number
   expect board.add_target("new", off, Hold { ..hold, off: nan }) fails :not_a_number
-  for name in ["fan", "fans", "empty"] {
+  for name in ["fan", "lamp", "fans", "empty"] {
     expect board.write(name, ann, :value(nan)) fails :not_a_number
     expect board.write(name, ann, :range(nan, on)) fails :not_a_number
     expect board.write(name, ann, :range(off, nan)) fails :not_a_number
   }
 
   expect board.decide(minute(0)) == before
+}
+
+type Gear { number: Int }
+Gear is Ordered
+
+test "a board of values that can't be saved still works" {
+  var board = Board<Gear>.new()
+  board.add_target("winch", Gear { number: 0 })
+  board.write("winch", ann, :value(Gear { number: 2 }))
+  expect board.decide(minute(0)).decisions["winch"].value.number == 2
 }
 
 test "a minimum time that's as good as forever doesn't overflow" {
