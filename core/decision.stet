@@ -27,8 +27,7 @@ pub fn explain<V: Ordered + Copy + Owned>(
   wanted: Choice<V>,
   value: V,
 ) -> List<Standing<V>> {
-  spec is_sound = is_ranked(commands) and has_reasons(commands, wanted.winner, wanted.value)
-  claim if is_sound {
+  claim if is_ranked(commands) and has_reasons(commands, wanted.winner, wanted.value) {
     explains(result, commands, wanted.winner, wanted.value, value)
   }
 

@@ -45,20 +45,20 @@ fn Hold.is_further_from_off(self, value: V, than: V) -> Bool {
 
 // The last decision's value, as limited by the ranges that the hold heeds.
 fn Hold.limit_held(self, commands: [Command<V>], applied: Choice<V>, wanted: Choice<V>) -> V {
-  spec is_sound = is_ranked(commands)
-  claim if is_sound { obeys_ranges(commands, @priority, result) }
-  claim if is_sound {
+  spec are_ranked = is_ranked(commands)
+  claim if are_ranked { obeys_ranges(commands, @priority, result) }
+  claim if are_ranked {
     is_limited_level(commands, self, applied, wanted.winner, result)
   }
 
-  claim if is_sound {
+  claim if are_ranked {
     result == applied.value
       or (is_excluded(commands, none, applied.value) and is_range_end(commands, result))
   }
 
   // Only a range above the hold takes it to off, and none takes it further if off is allowed.
-  spec is_off_allowed = is_sound and obeys_ranges(commands, @priority, @off)
-  claim if is_sound {
+  spec is_off_allowed = are_ranked and obeys_ranges(commands, @priority, @off)
+  claim if are_ranked {
     @is_same_side(applied.value, result) or any command in commands {
       command.demand is :range(_, _) and breaks_hold(command, self, none, applied.value)
     }
@@ -67,13 +67,13 @@ fn Hold.limit_held(self, commands: [Command<V>], applied: Choice<V>, wanted: Cho
   claim if is_off_allowed { result == @off or @is_same_side(applied.value, result) }
 
   // The result may be held next time, and the same ranges mustn't move it again.
-  spec was_settled = is_sound and @is_settled(commands, applied, wanted, applied.value)
-  claim if is_sound { @is_settled(commands, applied, wanted, result) }
+  spec was_settled = are_ranked and @is_settled(commands, applied, wanted, applied.value)
+  claim if are_ranked { @is_settled(commands, applied, wanted, result) }
   claim if was_settled { result == applied.value }
 
   var value = applied.value
   for at, command in commands {
-    invariant if is_sound { @is_settled(commands[..at], applied, wanted, value) }
+    invariant if are_ranked { @is_settled(commands[..at], applied, wanted, value) }
     invariant if was_settled {
       @comes_back(commands, at, applied, wanted, value, applied.value)
     }

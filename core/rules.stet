@@ -1,4 +1,9 @@
 // The words that the claims are written in. They call none of the code that they judge.
+//
+// Three words name what a claim assumes. None of them runs, and code that tests one says "check".
+// - An input is valid if a call should accept it.
+// - A list of commands is ranked if writes could have left it so.
+// - A target or a board is sound if its parts agree, as they do after every call.
 import ./commands { Choice, Command, Demand, Source }
 import ./decision { Standing, Status }
 import ./hold { Hold }

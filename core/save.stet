@@ -35,7 +35,7 @@ pub fn read_save<V: Ordered + Copy + Owned + Json>(text: Str) -> List<SavedTarge
   body = try body_of(text)
   save = json.decode_saved<Save>(body) catch _ { return none }
   targets = try read_targets<V>(save.targets)
-  if are_sound(targets) { targets } else { none }
+  if all_pass_checks(targets) { targets } else { none }
 }
 
 fn read_targets<V: Ordered + Copy + Owned + Json>(
@@ -124,7 +124,7 @@ fn is_same_json(a: Str, b: Str) -> Bool {
 }
 
 // Anyone can work out a checksum, so a text that has the right one may still hold anything.
-fn are_sound<V: Ordered + Copy + Owned>(targets: [SavedTarget<V>]) -> Bool {
+fn all_pass_checks<V: Ordered + Copy + Owned>(targets: [SavedTarget<V>]) -> Bool {
   claim result == are_valid(targets)
 
   var names = Set<Text>()
@@ -135,14 +135,14 @@ fn are_sound<V: Ordered + Copy + Owned>(targets: [SavedTarget<V>]) -> Bool {
 
     invariant are_valid(targets[..at])
 
-    if names.has(target.name) or not target.is_sound() { return false }
+    if names.has(target.name) or not target.passes_checks() { return false }
     names.add(target.name)
   }
 
   true
 }
 
-fn SavedTarget.is_sound(self) -> Bool {
+fn SavedTarget.passes_checks(self) -> Bool {
   claim result == @is_valid()
 
   check_value(@applied.value) catch _ { return false }
@@ -217,7 +217,7 @@ spec fn means_target<V: Ordered + Copy + Owned + Json>(
     and every i, command in target.commands { means_command(written.commands[i], command) }
 }
 
-// Each target is valid, and no two have the same name.
+// What `all_pass_checks` has to test: each target is valid, and no two have the same name.
 spec fn are_valid<V: Ordered + Copy + Owned>(targets: [SavedTarget<V>]) -> Bool {
   every i, target in targets {
     target.is_valid() and every j in 0..i { targets[j].name != target.name }
