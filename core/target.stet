@@ -1,4 +1,6 @@
 // One setting, and the commands that stand on it.
+part decide_rules
+
 import ./commands { Choice, Command, Demand, Source, choose, first_expiry }
 import ./decision { Decision, earlier, explain }
 import ./hold { Hold }
@@ -108,106 +110,25 @@ pub fn Target.decide(edit self, now: Moment) -> Decision<V> {
   spec was_sound = (old self).is_sound()
 
   claim terminates
+
+  // It drops what has expired, keeps its set-up, and remembers the level and whose that is.
   claim @commands == (old @commands).filter(command => not has_expired(command, now))
-  claim is_winner(@commands, result.winner)
-  claim if was_sound and result.held_until is none {
-    follows_winner(@commands, @fallback, result.winner, result.value)
-      and obeys_ranges(@commands, result.winner?.priority, result.value)
-  }
-
-  // Each switch starts a minimum time, which is remembered until it's up.
   claim @hold == old @hold and @fallback == old @fallback
-  claim if was_sound and @hold is some(hold) {
-    is_off = result.value == hold.off
-    minimum = if is_off { hold.min_off } else { hold.min_on }
-    ends = if is_off == (old @applied.value == hold.off) {
-      old @hold_ends
-    } else {
-      some(now + minimum)
-    }
-
-    @is_keeping(is_off, if ends is some(end) and now < end { ends } else { none })
-  }
-
-  // A minimum time is cut short only by a command above the hold that leaves no room to carry on.
-  // One that just wants another level doesn't let a lower source switch.
-  claim if was_sound and @hold is some(hold) and old @hold_ends is some(end) and now < end {
-    (result.value == hold.off) == (old @applied.value == hold.off) or any command in @commands {
-      breaks_hold(command, hold, result.winner, old @applied.value)
-    }
-  }
-
-  // A hold only delays a switch. It doesn't outlast its time, or stand in the way of any command
-  // above it.
-  claim if was_sound and result.held_until is some(end) {
-    old @hold_ends == end
-      and now < end
-      and @hold is some(hold)
-      and (result.value == hold.off) == (old @applied.value == hold.off)
-      and (result.value == hold.off) != (choose(@commands, @fallback).value == hold.off)
-      and not (result.winner is some(winner) and winner.priority > hold.priority)
-      and obeys_ranges(@commands, hold.priority, result.value)
-  }
-
-  // The value only moves from the last decision's for a command that stands, or to the fallback.
-  // While a switch waits, that has to be a range, and the last value has to be ruled out.
-  claim @is_at(result.value)
-  claim if was_sound and result.value != old @applied.value {
-    if result.held_until is none {
-      result.value == @fallback or is_named(@commands, result.value)
-    } else {
-      is_excluded(@commands, none, old @applied.value) and is_range_end(@commands, result.value)
-    }
-  }
-
-  // While a switch waits, the level only moves toward off, and no range above the hold is broken.
-  claim if was_sound and result.held_until is not none and @hold is some(hold) {
-    is_toward_off(hold.off, old @applied.value, result.value)
-      and is_inside_ranges(@commands, hold.priority, result.value)
-  }
-
-  // A held value goes just as far toward off as the ranges that limit it say, and keeps its source.
-  claim if was_sound and result.held_until is not none and @hold is some(hold) {
-    is_held_level(@commands, hold, old @applied, result.winner, result.value)
-  }
-
+  claim @applied.value == result.value
   claim @applied.winner
     == if result.held_until is none { result.winner } else { old @applied.winner }
 
-  // Every command that stands is told truly how it fares.
+  // The rules of the answer, which decide_rules.stet spells out.
+  claim is_winner(@commands, result.winner) and @names_next_change(result, now)
+  claim if was_sound { @keeps_minimum_times(old self, result, now) }
+  claim if was_sound { @explains_standings(result) and @misleads_nobody(result) }
   claim if was_sound {
-    explains(
-      result.standings,
-      @commands,
-      result.winner,
-      choose(@commands, @fallback).value,
-      result.value,
-    )
-  }
-
-  // Nobody is told that they got a value that they didn't, or to wait when nothing is held. Nobody
-  // is blamed who has no command standing, or is below the one that they're said to be in the way
-  // of.
-  claim if was_sound {
-    every standing in result.standings {
-      source = standing.command.source
-      match standing.status {
-        :obeyed => not objects_to(standing.command, result.value)
-        :waiting => result.held_until is not none
-        :overridden(by) | :limited(by) => by != source
-          and by.priority >= source.priority
-          and any command in @commands { command.source == by }
-      }
+    if result.held_until is some(end) {
+      @only_delays_a_switch(old self, result, end, now) and @holds_level(old self, result)
+    } else {
+      @picks_value(old self, result)
     }
   }
-
-  // The next change is in the future, and is the first expiry or the end of a wait.
-  claim if result.next_change is some(next) {
-    now < next and (result.held_until == next or any command in @commands { command.until == next })
-  }
-
-  claim is_no_later(result.next_change, result.held_until)
-  claim every command in @commands { is_no_later(result.next_change, command.until) }
 
   // The state that's left behind gives the same answer.
   claim if was_sound {
