@@ -3,6 +3,7 @@
 import json { Json }
 import ./core/board { Board, Report }
 import ./core/commands { Command, Demand, Source, choose }
+import ./core/decision { Decision }
 import ./core/hold { Hold }
 import ./core/rules {
   has_expired, is_excluded, is_inside_ranges, is_named, is_range_end, is_toward_off, is_winner,
@@ -16,6 +17,21 @@ pub type Call<V: Ordered + Copy + Owned> =
   | release(Source)
   | extend(Source, Moment, Duration)
   | decide(Moment)
+
+// Makes a call, and returns the moment and the answer if it was a decision. A refusal is ignored.
+fn make_call<V: Ordered + Copy + Owned>(
+  edit target: Target<V>,
+  call: Call<V>,
+) -> (Moment, Decision<V>)? {
+  match call {
+    :write(source, demand, until) => target.write(source, demand, until) catch _ {}
+    :release(source) => target.release(source)
+    :extend(source, now, length) => _ = target.extend(source, now, length)
+    :decide(now) => return (now, target.decide(now))
+  }
+
+  none
+}
 
 // Once a source's command has been seen to expire, that source has no say until it writes again.
 pub fn expiry_is_final<V: Ordered + Copy + Owned>(
@@ -33,14 +49,8 @@ pub fn expiry_is_final<V: Ordered + Copy + Owned>(
 
   _ = target.decide(now)
   for call in calls {
-    match call {
-      :write(source, demand, until) => if source != expired {
-        target.write(source, demand, until) catch _ {}
-      }
-      :release(source) => target.release(source)
-      :extend(source, moment, length) => _ = target.extend(source, moment, length)
-      :decide(moment) => _ = target.decide(moment)
-    }
+    if call is :write(source, _, _) and source == expired { continue }
+    _ = make_call(edit target, call)
   }
 }
 
@@ -94,24 +104,18 @@ pub fn minimum_times_are_kept<V: Ordered + Copy + Owned>(
       and target.hold == hold
       and target.is_keeping(was_off, may_switch_at)
 
-    match call {
-      :write(source, demand, until) => target.write(source, demand, until) catch _ {}
-      :release(source) => target.release(source)
-      :extend(source, moment, length) => _ = target.extend(source, moment, length)
-      :decide(now) => {
-        is_off = target.decide(now).value == hold.off
-        if is_off != was_off {
-          is_early = may_switch_at is some(end) and now < end
-          may_yield = target.commands.any(command => command.source.priority > hold.priority)
-          if is_early and not may_yield { return false }
-          was_off = is_off
-          may_switch_at = now + if is_off { hold.min_off } else { hold.min_on }
-        }
-
-        // A time that has been served stays served, even if the clock is then set back.
-        if may_switch_at is some(end) and end <= now { may_switch_at = none }
-      }
+    (now, decision) = make_call(edit target, call) else continue
+    is_off = decision.value == hold.off
+    if is_off != was_off {
+      is_early = may_switch_at is some(end) and now < end
+      may_yield = target.commands.any(command => command.source.priority > hold.priority)
+      if is_early and not may_yield { return false }
+      was_off = is_off
+      may_switch_at = now + if is_off { hold.min_off } else { hold.min_on }
     }
+
+    // A time that has been served stays served, even if the clock is then set back.
+    if may_switch_at is some(end) and end <= now { may_switch_at = none }
   }
 
   true
@@ -133,23 +137,17 @@ pub fn only_standing_commands_move_a_level<V: Ordered + Copy + Owned>(
   for call in calls {
     invariant is_kept and target.is_sound() and target.fallback == fallback and target.is_at(level)
 
-    match call {
-      :write(source, demand, until) => target.write(source, demand, until) catch _ {}
-      :release(source) => target.release(source)
-      :extend(source, moment, length) => _ = target.extend(source, moment, length)
-      :decide(now) => {
-        spec standing = target.commands.filter(command => not has_expired(command, now))
-        decision = target.decide(now)
-        spec may_move = if decision.held_until is none {
-          decision.value == fallback or is_named(standing, decision.value)
-        } else {
-          is_excluded(standing, none, level) and is_range_end(standing, decision.value)
-        }
-
-        spec is_kept = is_kept and (decision.value == level or may_move)
-        spec level = decision.value
-      }
+    spec commands = target.commands
+    (now, decision) = make_call(edit target, call) else continue
+    spec standing = commands.filter(command => not has_expired(command, now))
+    spec may_move = if decision.held_until is none {
+      decision.value == fallback or is_named(standing, decision.value)
+    } else {
+      is_excluded(standing, none, level) and is_range_end(standing, decision.value)
     }
+
+    spec is_kept = is_kept and (decision.value == level or may_move)
+    spec level = decision.value
   }
 
   proof_only(is_kept)
@@ -170,19 +168,13 @@ pub fn a_held_level_only_moves_toward_off<V: Ordered + Copy + Owned>(
   for call in calls {
     invariant is_kept and target.is_sound() and target.hold == hold and target.is_at(level)
 
-    match call {
-      :write(source, demand, until) => target.write(source, demand, until) catch _ {}
-      :release(source) => target.release(source)
-      :extend(source, moment, length) => _ = target.extend(source, moment, length)
-      :decide(now) => {
-        spec standing = target.commands.filter(command => not has_expired(command, now))
-        decision = target.decide(now)
-        spec is_safe = is_toward_off(hold.off, level, decision.value)
-          and is_inside_ranges(standing, hold.priority, decision.value)
-        spec is_kept = is_kept and (decision.held_until is none or is_safe)
-        spec level = decision.value
-      }
-    }
+    spec commands = target.commands
+    (now, decision) = make_call(edit target, call) else continue
+    spec standing = commands.filter(command => not has_expired(command, now))
+    spec is_safe = is_toward_off(hold.off, level, decision.value)
+      and is_inside_ranges(standing, hold.priority, decision.value)
+    spec is_kept = is_kept and (decision.held_until is none or is_safe)
+    spec level = decision.value
   }
 
   proof_only(is_kept)
