@@ -9,7 +9,7 @@ import ./core/rules {
   has_expired, is_excluded, is_inside_ranges, is_named, is_range_end, is_toward_off, is_winner,
 }
 import ./core/save { is_exact }
-import ./core/target { Target }
+import ./core/target { Target, hold_end_of, level_of }
 
 // Anything that a caller can do to a target. The moments needn't be in order.
 pub type Call<V: Ordered + Copy + Owned> =
@@ -100,9 +100,8 @@ pub fn minimum_times_are_kept<V: Ordered + Copy + Owned>(
   var target = Target.new(fallback, hold) catch _ { return true }
   var was_off = fallback == hold.off, may_switch_at: Moment? = none
   for call in calls {
-    invariant target.is_sound()
-      and target.hold == hold
-      and target.is_keeping(was_off, may_switch_at)
+    invariant target.is_sound() and target.hold == hold
+    invariant (level_of(target) == hold.off) == was_off and hold_end_of(target) == may_switch_at
 
     (now, decision) = make_call(edit target, call) else continue
     is_off = decision.value == hold.off
@@ -135,7 +134,8 @@ pub fn only_standing_commands_move_a_level<V: Ordered + Copy + Owned>(
   spec var level = fallback
   spec var is_kept = true
   for call in calls {
-    invariant is_kept and target.is_sound() and target.fallback == fallback and target.is_at(level)
+    invariant target.is_sound() and target.fallback == fallback
+    invariant is_kept and level_of(target) == level
 
     spec commands = target.commands
     (now, decision) = make_call(edit target, call) else continue
@@ -166,7 +166,8 @@ pub fn a_held_level_only_moves_toward_off<V: Ordered + Copy + Owned>(
   spec var level = fallback
   spec var is_kept = true
   for call in calls {
-    invariant is_kept and target.is_sound() and target.hold == hold and target.is_at(level)
+    invariant target.is_sound() and target.hold == hold
+    invariant is_kept and level_of(target) == level
 
     spec commands = target.commands
     (now, decision) = make_call(edit target, call) else continue
@@ -362,19 +363,15 @@ pub fn a_restart_keeps_a_running_time<V: Ordered + Copy + Owned + Json>(
   saved: Board<V>,
   edit board: Board<V>,
   name: Str,
-  level: V,
-  end: Moment,
   now: Moment,
 ) -> Report<V> {
   proved require saved.is_sound() and board.is_sound()
-  claim if succeeds
-      and now < end
-      and saved.target(name) is some(was)
-      and was.is_running(level, end) {
-    if board.target(name) is some(target) and target.hold is some(hold) {
-      was_off = level == hold.off
-      is_kept =
-        (result.decisions[name].value == hold.off) == was_off and target.is_keeping(was_off, end)
+  claim if succeeds and saved.target(name) is some(was) and hold_end_of(was) is some(end) {
+    if now < end and board.target(name) is some(target) and target.hold is some(hold) {
+      was_off = level_of(was) == hold.off
+      is_kept = (result.decisions[name].value == hold.off) == was_off
+        and (level_of(target) == hold.off) == was_off
+        and hold_end_of(target) == end
       is_kept or any command in target.commands { command.source.priority > hold.priority }
     }
   }
@@ -414,6 +411,6 @@ fn call_each_law<V: Ordered + Copy + Owned + Json>(value: V) {
   values_fit(value)
   var restored = Board<V>.new()
   a_restart_loses_nothing(board, edit restored, "any")
-  _ = a_restart_keeps_a_running_time(board, edit restored, "any", value, now, now)
+  _ = a_restart_keeps_a_running_time(board, edit restored, "any", now)
   every_save_is_accepted(board, edit restored)
 }

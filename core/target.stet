@@ -258,15 +258,20 @@ internal spec fn Target.is_saved_as(self, saved: SavedTarget<V>) -> Bool {
   identical((saved.commands, saved.applied, saved.hold_ends), (@commands, @applied, @hold_ends))
 }
 
-// Lets proved.stet say which value the target takes its device to have.
-pub spec fn Target.is_at(self, value: V) -> Bool { @applied.value == value }
+// These let proved.stet read the two private fields. They aren't methods, so importers can't.
+pub spec fn level_of<V: Ordered + Copy + Owned>(target: Target<V>) -> V { target.applied.value }
 
-// Lets proved.stet say whether the target is off, and until when it has to stay as it is.
-pub spec fn Target.is_keeping(self, is_off: Bool, until: Moment?) -> Bool {
-  @hold is some(hold) and (@applied.value == hold.off) == is_off and @hold_ends == until
+pub spec fn hold_end_of<V: Ordered + Copy + Owned>(target: Target<V>) -> Moment? {
+  target.hold_ends
 }
 
-// Lets proved.stet say that the target is at this level, with a minimum time that runs until `end`.
+// The package doesn't use these three. They stay because an importer's proofs may name them.
+pub spec fn Target.is_at(self, value: V) -> Bool { level_of(self) == value }
+
+pub spec fn Target.is_keeping(self, is_off: Bool, until: Moment?) -> Bool {
+  @hold is some(hold) and @is_at(hold.off) == is_off and hold_end_of(self) == until
+}
+
 pub spec fn Target.is_running(self, level: V, end: Moment) -> Bool {
-  @is_at(level) and @hold_ends == end
+  @is_at(level) and hold_end_of(self) == end
 }
