@@ -11,7 +11,7 @@ import ./core/rules {
 import ./core/save { is_exact }
 import ./core/target { Target, hold_end_of, level_of }
 
-// Anything that a caller can do to a target. The moments needn't be in order.
+// Any call that changes a lone target. The moments needn't be in order.
 pub type Call<V: Ordered + Copy + Owned> =
   | write(Source, Demand<V>, Moment?)
   | release(Source)
@@ -201,15 +201,20 @@ pub fn nothing_changes_early<V: Ordered + Copy + Owned>(
   second == first
 }
 
-pub fn deciding_never_panics<V: Ordered + Copy + Owned>(edit target: Target<V>, now: Moment) {
+// This can't be a claim of `Target.decide`, since it needs a `proved require` that every importer
+// would then have to prove.
+pub fn a_lone_decision_never_panics<V: Ordered + Copy + Owned>(
+  edit target: Target<V>,
+  now: Moment,
+) {
   proved require target.is_sound()
   claim never panics
 
   _ = target.decide(now)
 }
 
-// Anything that a caller can do to a board.
-pub type BoardCall<V: Ordered + Copy + Owned> =
+// Any call that changes a board, apart from `restore`, which has its own laws below.
+pub type RoutineCall<V: Ordered + Copy + Owned> =
   | add_target(Text, V, Hold<V>?)
   | add_group(Text, List<Text>)
   | write(Text, Source, Demand<V>, Moment?)
@@ -218,14 +223,14 @@ pub type BoardCall<V: Ordered + Copy + Owned> =
   | extend(Text, Source, Moment, Duration)
   | decide(Moment)
 
-// Whatever else is on a board or is done to it, a target there gives the same decisions as a lone
-// one that gets just the calls that reach it. So the laws above hold on a board too.
+// Through any routine calls, a target on a board gives the same decisions as a lone one that gets
+// just the calls that reach it. So the laws above hold on a board too.
 pub fn a_target_on_a_board_acts_as_if_alone<V: Ordered + Copy + Owned>(
   edit board: Board<V>,
   name: Str,
   fallback: V,
   hold: Hold<V>?,
-  calls: [BoardCall<V>],
+  calls: [RoutineCall<V>],
 ) -> Bool {
   require not board.has(name)
   proved require board.is_sound()
@@ -272,17 +277,23 @@ fn is_sent_to<V: Ordered + Copy + Owned>(board: Board<V>, address: Str, name: St
   board.targets_of(address).has(name) catch _ { false }
 }
 
-// A command finds every target that its name reaches, and a decision has a reason for each status.
-pub fn a_board_never_panics<V: Ordered + Copy + Owned>(edit board: Board<V>, call: BoardCall<V>) {
+// This covers a board's own code, as well as its targets'. In particular, a command finds every
+// target that its name reaches.
+pub fn routine_calls_never_panic<V: Ordered + Copy + Owned>(
+  edit board: Board<V>,
+  call: RoutineCall<V>,
+) {
   proved require board.is_sound()
   claim never panics
 
   match call {
+    :add_target(name, fallback, hold) => board.add_target(name, fallback, hold) catch _ {}
+    :add_group(name, members) => board.add_group(name, members) catch _ {}
     :write(name, source, demand, until) => board.write(name, source, demand, until) catch _ {}
     :release(name, source) => board.release(name, source) catch _ {}
+    :release_everywhere(source) => board.release_everywhere(source)
     :extend(name, source, now, length) => _ = board.extend(name, source, now, length) catch _ {}
     :decide(now) => _ = board.decide(now)
-    else => {}
   }
 }
 
@@ -402,10 +413,10 @@ fn call_each_law<V: Ordered + Copy + Owned + Json>(value: V) {
   _ = minimum_times_are_kept(value, Hold { off: value, priority: 0 }, [])
   _ = only_standing_commands_move_a_level(value, none, [])
   _ = a_held_level_only_moves_toward_off(value, Hold { off: value, priority: 0 }, [])
-  deciding_never_panics(edit target, now)
+  a_lone_decision_never_panics(edit target, now)
   _ = nothing_changes_early(edit target, now, now)
   _ = a_target_on_a_board_acts_as_if_alone(edit board, "any", value, none, [])
-  a_board_never_panics(edit board, :decide(now))
+  routine_calls_never_panic(edit board, :decide(now))
   _ = no_target_changes_early(edit board, "any", now, now)
 
   values_fit(value)

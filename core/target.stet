@@ -221,6 +221,9 @@ internal fn Target.after_extend(
 
 internal fn Target.after_decide(self, now: Moment) -> (Target<V>, Decision<V>) {
   proved require @is_sound()  // Only claims call this, so no importer has to prove it.
+
+  // Without this, Board.decide's claims would only hold if this call returns, which is too little
+  // for the laws that use them. The promise to callers is `a_lone_decision_never_panics`.
   claim never panics
 
   var target = copy self
