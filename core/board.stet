@@ -135,15 +135,9 @@ pub fn Board.write(edit self, name: Str, source: Source, demand: Demand<V>, unti
   members = @targets_of(name)
   @is_in_use = true
   for member in members {
-    invariant every other, target in @targets {
-      is_done = @reaches(name, other) and not _rest.has(other)
-      (old @targets).get(other) is some(before)
-        and if is_done {
-          target.commands.has(written) and identical(target, before.after_write(written))
-        } else {
-          identical(target, before)
-        }
-    }
+    invariant @has_changed_members(old self, name, _rest, (_, before, target) => {
+      target.commands.has(written) and identical(target, before.after_write(written))
+    })
 
     @member(member).write(source, demand, until)
   }
@@ -167,11 +161,9 @@ pub fn Board.release(edit self, name: Str, source: Source) fails Refusal {
   members = @targets_of(name)
   @is_in_use = true
   for member in members {
-    invariant every other, target in @targets {
-      is_done = @reaches(name, other) and not _rest.has(other)
-      (old @targets).get(other) is some(before)
-        and identical(target, if is_done { before.after_release(source) } else { before })
-    }
+    invariant @has_changed_members(old self, name, _rest, (_, before, target) => {
+      identical(target, before.after_release(source))
+    })
 
     @member(member).release(source)
   }
@@ -220,15 +212,9 @@ pub fn Board.extend(
   var commanded = Set<Text>()
   for member in members {
     invariant every other in commanded { @reaches(name, other) and not _rest.has(other) }
-    invariant every other, target in @targets {
-      is_done = @reaches(name, other) and not _rest.has(other)
-      (old @targets).get(other) is some(before)
-        and if is_done {
-          identical((target, commanded.has(other)), before.after_extend(source, now, length))
-        } else {
-          identical(target, before)
-        }
-    }
+    invariant @has_changed_members(old self, name, _rest, (done, before, target) => {
+      identical((target, commanded.has(done)), before.after_extend(source, now, length))
+    })
 
     if @member(member).extend(source, now, length) { commanded.add(member) }
   }
@@ -355,6 +341,22 @@ pub spec fn Board.is_unused(self) -> Bool { not @is_in_use }
 // Both have the same targets' names, in the same order, and the same groups.
 spec fn Board.has_same_names(self, other: Board<V>) -> Bool {
   @targets.keys() == other.targets.keys() and identical(@groups, other.groups)
+}
+
+// How far a loop over a name's members has got. Those that are no longer `left` have changed as
+// `is_changed` says, given a member's name and its target before and after. No other target has.
+spec fn Board.has_changed_members(
+  self,
+  at_start: Board<V>,
+  name: Str,
+  left: SpecSet<Text>,
+  is_changed: fn(Str, Target<V>, Target<V>) -> Bool,
+) -> Bool {
+  every member, target in @targets {
+    is_done = @reaches(name, member) and not left.has(member)
+    at_start.targets.get(member) is some(before)
+      and if is_done { is_changed(member, before, target) } else { identical(target, before) }
+  }
 }
 
 // Each target has what was saved under its name, or is as it was before if nothing was.
