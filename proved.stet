@@ -351,7 +351,8 @@ pub fn every_save_is_accepted<V: Ordered + Copy + Owned + Json>(
 }
 
 // A target with the same name, fallback and hold is identical to the saved one after a restore. So
-// with the same set-up, no later write, release or decision can tell the two boards apart.
+// with the same set-up, no later write, release, extension or decision can tell the two boards
+// apart.
 pub fn a_restart_loses_nothing<V: Ordered + Copy + Owned + Json>(
   saved: Board<V>,
   edit board: Board<V>,

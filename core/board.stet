@@ -223,7 +223,8 @@ pub fn Board.extend(
 }
 
 // Returns every target's effective value at this moment, which the caller is expected to apply.
-// Call it after writing or releasing, and again at the report's `next_change`.
+// Call it after writing, releasing, extending or restoring, and again at the report's
+// `next_change`.
 pub fn Board.decide(edit self, now: Moment) -> Report<V> {
   claim @is_in_use
 

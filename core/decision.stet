@@ -7,7 +7,8 @@ pub data Decision<V: Ordered + Copy + Owned> {
   winner: Source?,  // The best source that commands a value, or none for the fallback.
   // If a minimum time is keeping the target from switching, when that time is up.
   held_until: Moment?,
-  // When to decide again. If it's none, only a write or a release can change the answer.
+  // When to decide again, or none if time alone won't change the answer. A write, a release or an
+  // extension can change it sooner.
   next_change: Moment?,
   standings: List<Standing<V>>,  // Every command that stands, from the best down.
 }
