@@ -1,11 +1,57 @@
 #!/bin/sh
-# A program that makes every call on a board and on a lone target is proved and released, for each of
-# these types of value.
+# Programs that import the package are proved, released and run, whatever type of value they hold.
 . "$(dirname "$0")/support/app.sh"
 
+prove_and_release() {
+  stet accept
+  stet prove
+
+  # No list of types is complete. But if the package leaves an importer nothing to prove, no type
+  # can fail a proof.
+  stet prove --json >proved.json
+  grep -q '"all_claims":\[\]' proved.json || fail "an importer is left some of the package's claims"
+
+  stet release
+}
+
+cat >src/color.stet <<'END'
+import json { Json }
+
+pub data Color { hue: u8, level: F64 }
+pub Color is Ordered
+pub Color is Json
+END
+
+# What has to be proved depends on which calls a program makes. This one restores values with floats
+# inside them, and never writes or decides.
+cat >src/main.stet <<'END'
+import home/ranked { Board }
+import json { Json }
+import ./color { Color }
+
+fn restart<V: Ordered + Copy + Owned + Json>(level: V) {
+  var board = Board<V>.new()
+  board.add_target("lamp", level)
+  if board.restore(board.save()) != [] { panic("the lamp was skipped") }
+}
+
+fn main() {
+  restart<(Int, F64)>((0, 0.0))
+  restart<(F64, F64)>((0.0, 0.0))
+  restart<(Bool, F64)>((false, 0.0))
+  restart<[F64; 3]>([0.0; 3])
+  restart<List<F64>>([0.0])
+  restart(Color { hue: 0, level: 0.0 })
+}
+END
+prove_and_release
+"$program"
+
+# This one makes every call, on a board and on a lone target.
 cat >src/main.stet <<'END'
 import home/ranked { Board, Hold, Source, Target }
 import json { Json }
+import ./color { Color }
 
 const ann = Source { name: "Ann", priority: 30 }
 
@@ -58,6 +104,8 @@ fn use_saved<V: Ordered + Copy + Owned + Json>(off: V, on: V) {
   var board = Board<V>.new()
   board.add_target("fan", off, Hold { off, priority: 50, min_on: 5m })
   if board.restore(text) != [] or board.save() != text { panic("the save wasn't restored") }
+  board.write("fan", ann, :value(on))
+  if board.decide(Clock.now()).decisions["fan"].value != on { panic("the fan isn't on") }
 }
 
 fn main() {
@@ -68,11 +116,16 @@ fn main() {
   use_saved<F64>(0.0, 21.5)
   use_saved<(F64, Int)>((0.0, 0), (21.5, 1))
   use_saved<(Int, F64)>((0, 0.0), (1, 21.5))
+  use_saved<(F64, F64)>((0.0, 0.0), (1.0, 21.5))
+  use_saved<(Bool, F64)>((false, 0.0), (true, 21.5))
   use_saved<i128>(0, 80)
   use_saved<Fraction>(0.0, 0.5)
+  use_saved<[F64; 3]>([0.0; 3], [0.5; 3])
   use_saved<[F64; 64]>([0.0; 64], [0.5; 64])
+  use_saved<List<F64>>([0.0], [21.5])
   use_saved<List<(Text, List<F64>)>>([], [("warm", [21.5])])
   use_saved(Box.of(0.0), Box.of(21.5))
+  use_saved(Color { hue: 0, level: 0.0 }, Color { hue: 1, level: 0.5 })
   use_saved(Band { low: 0.0, high: 0.0 }, Band { low: 0.0, high: 0.5 })
   dark = Scene { level: 0.0, parts: [] }
   use_saved(dark, Scene { level: 0.5, parts: [dark] })
@@ -80,13 +133,5 @@ fn main() {
   use_unsaved(Gear { number: 0 }, Gear { number: 1 })
 }
 END
-stet accept
-stet prove
-
-# No list of types is complete. But if the package leaves an importer nothing to prove, no type can
-# fail a proof.
-stet prove --json >proved.json
-grep -q '"all_claims":\[\]' proved.json || fail "an importer has to prove some of the package's claims"
-
-stet release
+prove_and_release
 "$program"

@@ -8,6 +8,8 @@ trap 'rm -rf "$folder"' EXIT
 
 stet new "$folder/app" tool empty >/dev/null
 cd "$folder/app"
+
+# This also checks the package's guards for any type of value.
 stet add "$package" home/ranked >/dev/null
 program=$folder/app/out/main
 
