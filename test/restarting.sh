@@ -54,18 +54,27 @@ for _ in $(seq 20); do
 done
 
 # A run's turn lasts until the pump has been told, or its late 80 could follow another run's stop.
-# This pump is a pipe that's full until it's read.
+# To stall a run just there, the pump is a pipe that's already full, so that printing has to wait.
 enter_empty_folder
 mkfifo pump
-exec 3<>pump
-dd if=/dev/zero of=pump bs=4096 oflag=nonblock 2>/dev/null || true
-"$program" on >pump 3>&- &
-while [ ! -e board.save ] && kill -0 $!; do sleep 0.1; done
-"$program" off >stop 3>&- &
-sleep 1
-early=$(cat stop)
-exec 4<pump 3>&-
-told=$(tr -d '\0' <&4)
+{
+  dd if=/dev/zero of=pump bs=4096 oflag=nonblock 2>/dev/null || true  # It fails once that's full.
+  "$program" on
+} >pump &
+stalled=$!
+
+# This block holds the pipe's other end, and only reads it at the last line.
+{
+  while [ ! -e board.save ] && kill -0 $stalled; do sleep 0.1; done
+
+  # The first run has saved, but hasn't told the pump. A second run has to wait for it.
+  "$program" off >stop &
+  sleep 1
+  early=$(cat stop)
+
+  # Reading the pipe lets the first run finish, and then the second.
+  told=$(tr -d '\0')
+} <pump
 wait
 expect_same "$early" ""
 expect_same "$told, $(cat stop)" "pump: 80, pump: 0"
