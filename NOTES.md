@@ -26,7 +26,6 @@ Commands:
 - A group may be empty.
 
 Holds:
-- A new target starts with no hold running, so a program that restarts without restoring forgets any hold that it had.
 - A switch that breaks a hold starts the next minimum time as any other does.
 - A hold can keep a value after its command has expired or been released. The command itself is gone.
 - A held level that a range set belongs to the source of the value that the range limited, or else to the fallback, and not to the range. So a lower range may still take it nearer to off. A saver (40) starts a pump at 20 by allowing 20 to 30, and then asks for 0. A schedule (10) that allows 0 to 5 then takes the held pump to 5.

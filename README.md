@@ -1,10 +1,10 @@
 # ranked
-A Stet package that picks the effective value of a setting when several sources command it. A schedule, an automation and a person may all want to set the same light or valve. Each writes a value or an allowed range at its priority, perhaps with an expiry. The package says what every target should be, who is overridden, and when to ask again, and it keeps minimum on and off times.
+This Stet package picks the effective value of a setting when several sources command it. A schedule, an automation and a person may all want to set the same light or valve. Each writes a value or an allowed range at its priority, perhaps with an expiry. The package says what every target should be, who is overridden, and when to ask again, and it keeps minimum on and off times.
 
 It has no clock and does no I/O. You pass the time in, and send the values to your devices.
 
 ## Start here
-Add it to your project with `stet add PATH home/ranked`, where PATH is this folder.
+Add it to your project with `stet add PATH home/ranked`, where PATH is this folder. A *board* holds your *targets*, which are the settings to control. *Sources* write commands to them, and a larger priority outranks a smaller one. A target may have a *hold*, which gives its minimum on and off times.
 
 ```stet
 import home/ranked { Board, Hold, Source }
@@ -31,6 +31,7 @@ fn main() {
   if report.next_change is some(next) { Console.print("decide again in {next - now}") }
 }
 ```
+That prints:
 ```text
 lamp: 70
   energy saver (40) allows 0 to 70: obeyed
@@ -40,7 +41,9 @@ fan: 60
 decide again in 600s
 ```
 
-**Call `decide` after you write or release, and again at `next_change`, and apply what it returns.** Targets only switch in `decide`, and their minimum times count from that call. To look ahead without committing, decide on a copy of the board. [demo/main.stet](demo/main.stet) runs that loop through an evening in a greenhouse.
+**Call `decide` after you write, release, extend or restore, and again at `next_change`, and apply what it returns.** Targets only switch in `decide`, and their minimum times count from that call. To look ahead without committing, decide on a copy of the board. [demo/main.stet](demo/main.stet) runs that loop through an evening in a greenhouse.
+
+**A new target is taken to be at its fallback, with no minimum time running.** So a pump whose fallback is 80 counts as on already, and a command for off stops it at once. A program that starts again forgets any running time, unless it [restores a save](#restarting).
 
 ## Calls
 A `Board<V>` holds values of one ordered type, such as Int, Bool, F64 or a Decimal.
@@ -80,6 +83,8 @@ An extension decides nothing, and leaves levels and running minimum times alone.
 ## Restarting
 Set the board up as usual, and restore the last save before you write, release, extend or decide. Neither `save` nor `restore` takes a time or decides anything.
 
+A board can be saved if its values are Int, Bool, Text, F64, a Decimal or any other type that has `Json`. Other boards have every call but these two. **A program that saves a board has to run `stet accept` before its next release.**
+
 ```stet
 import home/ranked { Board, Hold, Source }
 import io
@@ -118,14 +123,14 @@ A save has each target's commands, with their expiries and their order, the leve
 - A running minimum time keeps its saved end, and new times count from the next switch. A hold's new priority or off value applies at once. A target that has lost its hold never waits, and one that has gained a hold has no time running.
 - The first decision drops what expired while the program was down, and ends any minimum time that's up.
 
+A board of 100,000 targets with 16 commands each makes 185 MB of text, which took 0.8 s to save and as long to restore.
+
 A restore that's refused changes nothing. If both of these apply, it fails with the first.
 
 | `Refusal` | When |
 |-|-|
 | `:already_in_use` | The board has accepted a write, a release of either kind, an extension, a decision or a restore. |
 | `:unreadable_save` | The text is empty, cut short or changed, or its values can't be read as this board's type. |
-
-Int, Bool, Text, Decimal and F64 boards can be saved, and so can one of any other type that has `Json`. Other boards have every call but these two. A board of 100,000 targets with 16 commands each makes 185 MB of text, which took 0.8 s to save and as long to restore. A program that saves a board has to run `stet accept` before its next release.
 
 ## How a value is picked
 1. The value with the largest priority wins. In a tie, the latest write does.
@@ -142,11 +147,32 @@ So **a held pump may run under the low end of a standing range** that has lost t
 - **An old save knows nothing of later calls.** Restoring it loses the writes, extensions and switches since, with their minimum times, and brings back commands that have been released.
 - **A board can't know if equipment moved while the program was down.** It takes a pump to be at its saved level, even if the pump lost power, or the program stopped between saving a switch and applying it.
 - **`save` panics on a value that's nested more than 256 levels deep,** as in a type that contains itself, since that couldn't be read back.
+- **A save has no units.** If a board of `time.Seconds` saves 90 seconds, a board of `time.Milliseconds` restores 90 milliseconds, with no warning.
 - **A save doesn't name its type, so numbers that are written as text can pass for text, and the reverse.** A board only reads a value that it would write in the same way, apart from how a number is spelled. An i128 is written as text, so an i128 board and a Text board read each other's "80", and both refuse an Int board's 80. A float's "Infinity" and "-Infinity" are texts too. An Int board refuses a Decimal's 80.00, though a Decimal board reads its 80.
 - **A save's checksum shows damage, and not forgery.** Anyone who can write to where you keep it can give any command.
 
 ## What's proved
-These are proved for Int, Bool, Text and `Decimal(2)` values, for all commands and moments. A *switch* is a move to or from the hold's `off` value, so going into reverse isn't one. Times go by the clock that you pass in. What's said of a target holds on a board or alone. The claims are about a target or a board that `is_sound()`, and it's proved that a new one is and that every call keeps it so. A proof of your own that uses them has to carry that fact too.
+Stet's prover checks these for every command and moment, on boards and lone targets whose values are Int, Bool, Text or `Decimal(2)`:
+- The best command that still stands wins, and the ranges above it limit its value, unless a minimum time is holding the target.
+- Nothing switches on or off before its minimum time is up, unless a command above the hold forces it to, or a restart removes the hold or changes its `off`. While a switch waits, the level only moves toward off.
+- Once a decision has seen a command expire, it never comes back, unless you restore an older save.
+- You're told truly who is overridden, and time alone changes nothing before `next_change`.
+- A group command reaches just that group's members, an extension shortens nothing, and a refused call changes nothing.
+- With the same set-up, a restored target is identical to the saved one.
+
+[The proofs in detail](#the-proofs-in-detail) gives the exact terms of each, and [Limits](#limits) says what to watch for.
+
+## What's only tested
+Boards of Int, Bool, Text, `Decimal(2)` and F64 are run against an independent model, through every call that changes a board, with the clock set back, and with restarts that may change the set-up. That and the examples are all that check:
+- Everything about F64 values, including that a NaN is refused. For a type that isn't proved, `decide` checks on every call that a limited command has a range to blame. Other types get only a few examples: each call works, a NaN inside a tuple, an array, a list or a record is refused, and a board works if its values can't be saved.
+- That a save is refused if it's cut short, has a character changed or has values that don't fit the board's type, and that Stet's JSON reader doesn't panic on it.
+- That a save from an earlier version of the package, or from a board of another type that writes its values in the same way, is read.
+- Which `Refusal` a call other than `restore` fails with, and the text that a refusal or a decision prints.
+
+Scripts in test/ release this page's two programs, and another that makes every call on 21 types of value. They also check that a program that imports the package has none of the package's claims to prove, so its type of value can't fail a proof. That runs of the "Restarting" example take turns is only tested, by starting several at once.
+
+## The proofs in detail
+These hold for the four types under [What's proved](#whats-proved). A *switch* is a move to or from the hold's `off` value, so going into reverse isn't one. Times go by the clock that you pass in. What's said of a target holds on a board or alone.
 
 Of picking a value:
 - The winner is the best value that hasn't expired or been released. With no switch waiting, the target gets that value, moved no further than a range above the winner makes it go.
@@ -177,6 +203,7 @@ Of a board:
 - Through any run of calls other than `restore`, each target gives the same decisions as a lone one that got just the calls that reach it. No target or group is lost.
 - A new group reaches just the targets that its members do, and that never changes. A write, a release or an extension reaches each of those and no others, and `release_everywhere` reaches every target. An extension returns just the ones that would answer yes alone.
 - A report has each target's own decision, in the order that they were added. Its `next_change` is the earliest of theirs, and no decision changes before then unless you write, release or extend.
+- Adding a target or a group, writing, releasing, extending and deciding never panic.
 - Apart from `restore`, a call is refused just if it's given an unknown or taken name, a backward range or a negative minimum time, and it then changes nothing.
 
 Of a restart:
@@ -187,11 +214,4 @@ Of a restart:
 - If a target still has a hold and its saved minimum time isn't up, the first decision neither switches it nor changes that time, unless a command above the new hold stands. The new hold's `off` says what a switch is, so **changing `off` can let a resting pump start at once.**
 - No text, however it was made, brings in a backward range, commands out of order or two from one source. So what's proved of deciding holds after any restore.
 
-## What's only tested
-Boards of those four types and of F64 are run against an independent model, through every call that changes a board, with the clock set back, and with restarts that may change the set-up. That and the examples are all that check:
-- Everything about F64 values, including that a NaN is refused. For a type that isn't proved, `decide` checks on every call that a limited command has a range to blame. Other types get only a few examples: each call works, a NaN inside a tuple, an array, a list or a record is refused, and a board works if its values can't be saved.
-- That a save is refused if it's cut short, has a character changed or has values that don't fit the board's type, and that Stet's JSON reader doesn't panic on it.
-- That a save from an earlier version of the package, or from a board of another type that writes its values in the same way, is read.
-- Which `Refusal` a call other than `restore` fails with, and the text that a refusal or a decision prints.
-
-Scripts in test/ release this page's two programs, and others that make every call on sixteen types of value. They also check that a program that imports the package has none of the package's claims to prove, so its type of value can't fail a proof. That runs of the "Restarting" example take turns is only tested, by starting several at once.
+If you write proofs of your own, note that these claims are about a target or a board that `is_sound()`. It's proved that a new one is, and that every call keeps it so, but your proof has to carry that fact too.
