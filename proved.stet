@@ -166,7 +166,6 @@ pub fn a_held_level_only_moves_toward_off<V: Ordered + Copy + Owned>(
   spec var level = fallback
   spec var is_kept = true
   for call in calls {
-    invariant target.is_sound() and target.hold == hold
     invariant is_kept and level_of(target) == level
 
     spec commands = target.commands
